@@ -1,0 +1,83 @@
+// Where the sun stands over the planet. Times are in Earth days. Time 0 is the northern spring
+// equinox, and noon at longitude 0.
+import math { pi, tau }
+import vectors { vec3 }
+import ./grid { Direction }
+
+pub type Positive = F64 where 0.0 < it <= F64.max_value(), "must be above 0"
+pub type Tilt = F64 where 0.0 <= it <= 180.0, "must be from 0 to 180"
+pub type Eccentricity = F64 where 0.0 <= it < 1.0, "must be at least 0 and below 1"
+pub type OrbitAngle = F64 where 0.0 <= it <= 360.0, "must be from 0 to 360"
+
+pub data Planet {
+  tilt: Tilt,     // in degrees
+  day: Positive,  // from noon to noon, on average
+  year: Positive,
+  eccentricity: Eccentricity,
+  perihelion: OrbitAngle,  // in degrees past the northern spring equinox
+}
+
+pub type Season = spring | summer | autumn | winter
+
+// Solves Kepler's equation by bisection, which unlike Newton's method works for any oval.
+fn eccentric_anomaly(mean_anomaly: F64, eccentricity: F64) -> F64 {
+  var low = mean_anomaly - eccentricity, high = mean_anomaly + eccentricity
+  for _ in 0..56 {
+    middle = (low + high) / 2.0
+    if middle - eccentricity * middle.sin() < mean_anomaly { low = middle } else { high = middle }
+  }
+
+  high
+}
+
+// Turns an eccentric anomaly into a true one. With the eccentricity negated, it turns it back.
+fn stretch(anomaly: F64, eccentricity: F64) -> F64 {
+  half = anomaly / 2.0
+  2.0 * ((1.0 + eccentricity).sqrt() * half.sin()).atan2((1.0 - eccentricity).sqrt() * half.cos())
+}
+
+fn Planet.true_anomaly(self, time: F64) -> F64 {
+  at_equinox = stretch(-@perihelion.to_radians(), -@eccentricity)
+  mean_anomaly = at_equinox - @eccentricity * at_equinox.sin() + tau * (time / @year).floor_mod(1.0)
+  stretch(eccentric_anomaly(mean_anomaly, @eccentricity), @eccentricity)
+}
+
+// How far the planet has gone around its sun since the last spring equinox, in radians.
+fn Planet.orbit_angle(self, time: F64) -> F64 {
+  (@true_anomaly(time) - @true_anomaly(0.0)).floor_mod(tau)
+}
+
+pub fn Planet.northern_season(self, time: F64) -> Season {
+  angle = @orbit_angle(time)
+  if angle < 0.5 * pi { return :spring }
+  if angle < pi { return :summer }
+  if angle < 1.5 * pi { :autumn } else { :winter }
+}
+
+// The spin against the stars, in radians for each Earth day. The orbit undoes one turn a year, or
+// adds one if the planet is tipped over past 90°.
+fn Planet.spin_rate(self) -> F64 {
+  if @tilt <= 90.0 { tau / @day + tau / @year } else { tau / @day - tau / @year }
+}
+
+// The point that has the sun straight overhead.
+pub fn Planet.sun(self, time: F64) -> Direction {
+  orbit = @orbit_angle(time)
+  tilt = @tilt.to_radians()
+  (x, y) = (orbit.cos(), orbit.sin() * tilt.cos())
+  spin = @spin_rate() * time
+  vec3(x * spin.cos() + y * spin.sin(), y * spin.cos() - x * spin.sin(), orbit.sin() * tilt.sin())
+}
+
+// The sun never crosses the sky faster than this, in radians for each Earth day. Its motion is the
+// orbit's rotation less the spin, which is largest at one end of the oval or the other.
+pub fn Planet.top_sun_rate(self) -> F64 {
+  tilt = @tilt.to_radians()
+  var top = 0.0
+  for offset in [@eccentricity, -@eccentricity] {
+    orbit_rate = tau / @year * ((1.0 + offset) / (1.0 - offset).powi(3)).sqrt()
+    top = max(top, (orbit_rate * tilt.cos() - @spin_rate()).hypot(orbit_rate * tilt.sin()))
+  }
+
+  top
+}
