@@ -1,0 +1,31 @@
+import ./grid { direction }
+
+const upright = Planet { tilt: 0.0, day: 1.0, year: 360.0, eccentricity: 0.0, perihelion: 0.0 }
+
+fn place(latitude: F64, longitude: F64) -> Direction {
+  direction(latitude.to_radians(), longitude.to_radians())
+}
+
+test "both ends of the band are twilight" {
+  band = Band(-6.0, 0.0)
+  expect band.light(each(band.low_sine, 0.0)) == :twilight
+  expect band.light(1e-15) == :day
+  expect band.light(band.low_sine - 1e-15) == :night
+}
+
+test "going east from noon, day turns to dusk and then to night" {
+  sky = Sky(upright, 0.0)
+  (longitude, light) = each((89.0, Light.day), (91.0, Light.twilight), (97.0, Light.night))
+  expect sky.light(place(0.0, longitude), Band(-6.0, 0.0)) == light
+  expect sky.is_on_side(place(0.0, longitude), each(:dusk, :either))
+  expect sky.is_on_side(place(0.0, -longitude), each(:dawn, :either))
+  expect not sky.is_on_side(place(0.0, longitude), :dawn)
+  expect not sky.is_on_side(place(0.0, -longitude), :dusk)
+}
+
+test "at midsummer the pole has the sun at the height of the tilt" {
+  sky = Sky(Planet { ..upright, tilt: 30.0 }, 90.0)
+  expect sky.sun_height(place(90.0, 0.0)).is_near(30.0, 1e-9)
+  expect sky.sun_height(place(50.0, 0.0)).is_near(70.0, 1e-9)
+  expect sky.sun_height(place(50.0, 180.0)).is_near(-10.0, 1e-9)
+}
