@@ -48,6 +48,11 @@ pub fn Grid.has(self, pixel: Pixel) -> Bool { pixel.row < @height() and pixel.co
 // The height of a pixel, which is also its width at the equator.
 pub fn Grid.pixel_angle(self) -> F64 { tau / F64(@width) }
 
+// The part of the globe's surface that one pixel of this row covers.
+pub fn Grid.pixel_share(self, row: Int) -> F64 {
+  @latitudes[row].cos * (@pixel_angle() / 2.0).sin() / F64(@width)
+}
+
 // These three are of a pixel's center.
 pub fn Grid.latitude(self, row: Int) -> F64 { row_latitude(@width, row) }
 pub fn Grid.longitude(self, column: Int) -> F64 { column_longitude(@width, column) }

@@ -1,0 +1,57 @@
+// Sets of pixels. The search keeps one for every time step, so they're stored as runs along rows.
+import parallel
+import ./grid { Grid, Pixel }
+
+// Both ends are included. A run doesn't go across the map's edge.
+pub data Run { row: u16, first: u16, last: u16 } where first <= last
+
+pub fn Run.has(self, pixel: Pixel) -> Bool { pixel.row == @row and @first <= pixel.column <= @last }
+
+pub type Region { pub readonly runs: List<Run> }
+
+pub fn Region.has(self, pixel: Pixel) -> Bool { @runs.any(run => run.has(pixel)) }
+pub fn Region.is_empty(self) -> Bool { @runs.is_empty() }
+
+// The pixels of one row that pass the test.
+pub fn runs_in_row(grid: Grid, row: u16, passes: pure fn(Pixel) -> Bool) -> List<Run> {
+  var runs = List<Run>(), first = 0
+  for column in 0..grid.width {
+    if not passes(Pixel { row, column: u16(column) }) {
+      if first < column {
+        runs.push(Run { row, first: u16(first), last: u16(column - 1) })
+      }
+
+      first = column + 1
+    }
+  }
+
+  if first < grid.width {
+    runs.push(Run { row, first: u16(first), last: u16(grid.width - 1) })
+  }
+
+  runs
+}
+
+pub fn Region.by_rows(grid: Grid, runs_of: pure fn(u16) -> List<Run>) -> Region {
+  var runs = List<Run>()
+  for row in parallel.filled_by(grid.height(), row => runs_of(u16(row))) { runs.extend(row) }
+  Region { runs }
+}
+
+pub fn Region.select(grid: Grid, passes: pure fn(Pixel) -> Bool) -> Region {
+  Region.by_rows(grid, row => runs_in_row(grid, row, passes))
+}
+
+pub fn Region.pixels(self) -> List<Pixel> {
+  var pixels = List<Pixel>()
+  for run in @runs {
+    for column in run.first..=run.last { pixels.push(Pixel { row: run.row, column }) }
+  }
+
+  pixels
+}
+
+// The part of the globe's surface that it covers, from 0 to 1.
+pub fn Region.share_of_globe(self, grid: Grid) -> F64 {
+  @runs.sum(run => F64(run.last - run.first + 1) * grid.pixel_share(run.row))
+}
