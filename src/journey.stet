@@ -1,0 +1,47 @@
+// The writer's question, and the rules that an answer has to keep.
+import ./crossing
+import ./grid { Pixel }
+import ./land { Land }
+import ./light { Band, Side, Sky }
+import ./planet { Planet, Positive }
+
+pub type Speed = F64 where 0.0 <= it <= F64.max_value(), "must be 0 or more"
+pub type StepCount = u32 where it > 0
+
+// The city has a place at each step from 0 to `steps`, and moves between them.
+pub data Journey {
+  planet: Planet,
+  radius: Positive,  // in km
+  land: Land,
+  band: Band,
+  side: Side,
+  speed: Speed,        // in km/h
+  start: Pixel?,       // none for anywhere
+  duration: Positive,  // in Earth days
+  steps: StepCount,
+}
+
+// In Earth days.
+pub fn Journey.time(self, step: Int) -> F64 { @duration * (F64(step) / F64(@steps)) }
+
+pub fn Journey.sky(self, step: Int) -> Sky { Sky(@planet, @time(step)) }
+pub fn Journey.step_hours(self) -> F64 { 24.0 * @time(1) }
+
+// The farthest that the city can go in one step.
+pub fn Journey.step_km(self) -> F64 { @speed * @step_hours() }
+
+pub fn Journey.pixel_km(self) -> F64 { @radius * @land.grid.pixel_angle() }
+
+pub fn Journey.km_between(self, from: Pixel, to: Pixel) -> F64 {
+  @radius * @land.grid.angle_between(from, to)
+}
+
+pub fn Journey.can_stand(self, sky: Sky, pixel: Pixel) -> Bool {
+  if not @land.has(pixel) { return false }
+  place = @land.grid.center(pixel)
+  sky.light(place, @band) == :twilight and sky.is_on_side(place, @side)
+}
+
+pub fn Journey.can_move(self, from: Pixel, to: Pixel) -> Bool {
+  @km_between(from, to) <= @step_km() and crossing.is_dry_between(@land, from, to)
+}

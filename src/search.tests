@@ -1,0 +1,67 @@
+import ./light { Band }
+import ./worlds { belt, random_world, upright_world }
+
+// Tries every pair of pixels at every step. It measures by vectors and degrees, where the search
+// has haversines and sines.
+fn slow_search(journey: Journey) -> List<List<Pixel>> {
+  grid = journey.land.grid
+  everywhere = Region.select(grid, _ => true).pixels()
+  var history = List<List<Pixel>>()
+  for step in 0..=Int(journey.steps) {
+    sky = journey.sky(step)
+    places = everywhere.filter(to => {
+      here = grid.center(to)
+      is_lit = journey.band.low <= sky.sun_height(here) <= journey.band.high
+      if not (journey.land.has(to) and is_lit and sky.is_on_side(here, journey.side)) {
+        return false
+      }
+
+      before = history.last() else return to == (journey.start else to)
+      before.any(from => {
+        there = grid.center(from)
+        km = journey.radius * here.cross(there).length().atan2(here.dot(there))
+        hours = 24.0 * journey.duration / F64(journey.steps)
+        km <= journey.speed * hours and is_dry_between(journey.land, from, to)
+      })
+    })
+
+    if places.is_empty() { break }
+    history.push(places)
+  }
+
+  history
+}
+
+test "the search finds the same places as trying every move" {
+  var survivors = 0
+  for seed in 0..400 {
+    journey = random_world(seed)
+    history = reachable_places(journey)
+    expect history.map(places => places.pixels()) == slow_search(journey)
+    if history.size > journey.steps { survivors += 1 }
+  }
+
+  expect 100 < survivors < 300  // Both endings are well tried.
+}
+
+test "a city that's as fast as the sun circles the equator, and a slower one is caught" {
+  expect reachable_places(upright_world(belt("#"), 55.6)).size == 145
+  expect reachable_places(upright_world(belt("#"), 55.5)).size == 2
+}
+
+test "a strait ends every route, however fast the city is" {
+  // The strait is from 0° to 5°E. The sun is 10° down on its east shore after going 92.5° west.
+  drawing = belt("{"#".repeat(36)}.{"#".repeat(35)}")
+  expect reachable_places(upright_world(drawing, each(60.0, 500.0))).size == 19
+}
+
+test "a city that can't move survives only by the poles of an upright planet" {
+  // Within 10° of a pole, the sun is always within 10° of the horizon.
+  journey = Journey { ..upright_world("#", 0.0), band: Band(-10.0, 10.0), side: :either }
+  history = reachable_places(journey)
+  expect Set.of(history[144].runs.map(run => Int(run.row))) == Set.of([0, 1, 34, 35])
+}
+
+test "with no land, there's nowhere to start" {
+  expect reachable_places(upright_world(".", 60.0)).is_empty()
+}
