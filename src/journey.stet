@@ -5,7 +5,7 @@ import ./land { Land }
 import ./light { Band, Side, Sky }
 import ./planet { Planet, Positive }
 
-pub type Speed = F64 where 0.0 <= it <= F64.max_value(), "must be 0 or more"
+pub type Speed = F64 where 0.0 <= it <= 1e100, "must be from 0 to 1e100"
 pub type StepCount = u32 where it > 0
 
 // The city has a place at each step from 0 to `steps`, and moves between them.

@@ -21,6 +21,8 @@ pub fn Band.new(low: Height, high: Height) -> Band {
   Band { low, high, low_sine: low.to_radians().sin(), high_sine: high.to_radians().sin() }
 }
 
+pub fn Band.width(self) -> F64 { @high - @low }
+
 pub type Sine = F64 where -1.0 <= it <= 1.0
 
 pub fn Band.light(self, sine: Sine) -> Light {

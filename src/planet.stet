@@ -4,7 +4,9 @@ import math { pi, tau }
 import vectors { vec3 }
 import ./grid { Direction }
 
-pub type Positive = F64 where 0.0 < it <= F64.max_value(), "must be above 0"
+// A time or a distance. The bounds keep every product and quotient of them finite.
+pub type Positive = F64 where 1e-100 <= it <= 1e100, "must be above 0 (from 1e-100 to 1e100)"
+
 pub type Tilt = F64 where 0.0 <= it <= 180.0, "must be from 0 to 180"
 pub type Eccentricity = F64 where 0.0 <= it < 1.0, "must be at least 0 and below 1"
 pub type OrbitAngle = F64 where 0.0 <= it <= 360.0, "must be from 0 to 360"
@@ -59,6 +61,9 @@ pub fn Planet.northern_season(self, time: F64) -> Season {
 fn Planet.spin_rate(self) -> F64 {
   if @tilt <= 90.0 { tau / @day + tau / @year } else { tau / @day - tau / @year }
 }
+
+// After more turns than this, a float's rounding would move the sun by a pixel of the finest map.
+pub fn Planet.can_follow_sun(self, until: F64) -> Bool { until / @day + until / @year <= 1e10 }
 
 // The point that has the sun straight overhead.
 pub fn Planet.sun(self, time: F64) -> Direction {

@@ -1,0 +1,116 @@
+// The command line, and the journey that it describes.
+import cli
+import ./grid { Grid, Width }
+import ./journey { Journey, Speed, StepCount }
+import ./land { Land, Percent }
+import ./light { Band, Height, Side }
+import ./planet { Eccentricity, OrbitAngle, Planet, Positive, Tilt }
+
+pub type Latitude = F64 where -90.0 <= it <= 90.0, "needs a latitude from -90 to 90"
+pub type Longitude = F64 where -180.0 <= it <= 180.0, "needs a longitude from -180 to 180"
+
+// Maps day, twilight and night on an invented planet, and finds a route for a city that has to stay
+// in the twilight. DAYS are Earth days.
+pub data Options {
+  tilt: Tilt = 23.0,  // the tilt of the planet's axis
+  day: Positive = 120.0,  // the average time from noon to noon
+  year: Positive = 360.0,  // the time for one orbit
+  eccentricity: Eccentricity = 0.2,  // how oval the orbit is, where 0 is a circle
+  perihelion: OrbitAngle = 270.0,  // how far past the northern spring equinox the sun is nearest
+  radius: Positive = 6371.0,  // the planet's radius
+  seas: cli.File?,  // a drawing of the planet, with # for land and . or ~ for sea
+  sea_percent: Percent = 35.0,  // how much is sea, if there's no drawing
+  seed: Int = 1,  // which seas to invent, if there's no drawing
+  speed: Speed = 16.0,  // the city's top speed
+  band: (Height, Height) = (-12.0, 0.0),  // the sun's heights that count as twilight, in degrees
+  side: Side = :either,  // which twilight the city may use
+  start: (Latitude, Longitude)?,  // where the city starts, if not just anywhere
+  duration: Positive?,  // how long the city has to last, if not one orbit
+  step: Positive?,  // the longest time step, if not one that suits the sun and the city
+  width: Width = 720,  // the map's width
+  out: cli.File?,  // the folder to write to, if not twilight-maps
+} where band.0 < band.1, "--band needs the lower height first"
+
+pub Options is cli.Cli {
+  tilt as "--tilt DEGREES",
+  day as "--day DAYS",
+  year as "--year DAYS",
+  eccentricity as "--eccentricity E",
+  perihelion as "--perihelion DEGREES",
+  radius as "--radius KM",
+  speed as "--speed KMH",
+  band as "--band LOW HIGH",
+  side as "--side",
+  start as "--start NORTH EAST",
+  duration as "--duration DAYS",
+  step as "--step DAYS",
+  width as "--width PIXELS",
+  out as "-o --out FOLDER"
+}
+
+pub table Refusal     | message: Str {
+  too_many_turns      | "the planet turns too many times to work out where its sun is"
+  too_many_steps      | "that takes over 4 billion time steps; use a shorter --duration or a longer --step"
+  start_at_sea        | "--start is at sea"
+  start_in_day        | "--start is in daylight on day 0, when it's noon at 0°E and sunset at 90°E"
+  start_in_night      | "--start is in the night on day 0, when it's noon at 0°E and sunset at 90°E"
+  start_on_other_side | "--start isn't on that --side on day 0, when it's sunset at 90°E and sunrise at 90°W"
+}
+
+// In one step, the sun shouldn't cross more than half of the band, or the city could be out of it
+// for long between steps. And moves of a dozen pixels lose little by being rounded to whole pixels,
+// while longer ones are too straight to follow a coast.
+fn suitable_step(journey: Journey) -> F64 {
+  sun_angle = min(journey.band.width() / 2.0, 10.0).to_radians()
+  for_sun = sun_angle / journey.planet.top_sun_rate()
+  if journey.speed == 0.0 { return for_sun }
+  min(for_sun, 12.0 * journey.pixel_km() / journey.speed / 24.0)
+}
+
+fn check_start(journey: Journey) {
+  start = journey.start else return
+  if not journey.land.has(start) { fail Refusal.start_at_sea }
+
+  sky = journey.sky(0)
+  place = journey.land.grid.center(start)
+  match sky.light(place, journey.band) {
+    :day => fail Refusal.start_in_day
+    :night => fail Refusal.start_in_night
+    :twilight => if not sky.is_on_side(place, journey.side) { fail Refusal.start_on_other_side }
+  }
+}
+
+// `drawing` is what the file of seas holds.
+pub fn Options.journey(self, drawing: Str?) -> Journey {
+  planet = Planet {
+    tilt: @tilt,
+    day: @day,
+    year: @year,
+    eccentricity: @eccentricity,
+    perihelion: @perihelion,
+  }
+
+  duration = @duration else @year
+  if not planet.can_follow_sun(duration) { fail Refusal.too_many_turns }
+
+  grid = Grid(@width)
+  var journey = Journey {
+    planet,
+    radius: @radius,
+    land: match drawing {
+      some(text) => Land.from_drawing(grid, text)
+      none => Land.invent(grid, @seed, @sea_percent)
+    },
+    band: Band(@band.0, @band.1),
+    side: @side,
+    speed: @speed,
+    start: @start.map(((north, east)) => grid.pixel_at(north.to_radians(), east.to_radians())),
+    duration,
+    steps: 1,
+  }
+
+  steps = max((duration / (@step else suitable_step(journey))).ceil(), 1.0)
+  journey.steps = StepCount(steps.to_int(1, u32.max_value()) else fail Refusal.too_many_steps)
+  check_start(journey)
+  journey
+}
