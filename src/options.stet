@@ -22,7 +22,7 @@ pub data Options {
   sea_percent: Percent = 35.0,  // how much is sea, if there's no drawing
   seed: Int = 1,  // which seas to invent, if there's no drawing
   speed: Speed = 16.0,  // the city's top speed
-  band: (Height, Height) = (-12.0, 0.0),  // the sun's heights that count as twilight, in degrees
+  band: (Height, Height) = (-12.0, 0.0),  // the sun's heights in twilight, if not -12° to 0°
   side: Side = :either,  // which twilight the city may use
   start: (Latitude, Longitude)?,  // where the city starts, if not just anywhere
   duration: Positive?,  // how long the city has to last, if not one orbit

@@ -21,6 +21,11 @@ pub fn Outcome.fatal_step(self) -> Int? {
   if @route.size > @journey.steps { none } else { @route.size }
 }
 
+// The length of the move that ends at this step.
+pub fn Outcome.km_to(self, step: Int) -> F64 {
+  if step == 0 { 0.0 } else { @journey.km_between(@route[step - 1], @route[step]) }
+}
+
 pub fn plan(take journey: Journey) -> Outcome {
   claim identical(result.journey, old journey)
 

@@ -1,0 +1,92 @@
+// The outcome in words and numbers.
+import ./grid { Grid, Pixel }
+import ./journey { Journey }
+import ./route { Outcome }
+
+// With as many of these decimal places as it needs.
+pub fn number(value: F64, places: Int) -> Text {
+  text = value.to_fixed(places).without_trailing_zeros()
+  if text == "-0" { "0" } else { text }
+}
+
+pub fn date(journey: Journey, step: Int) -> Text {
+  time = journey.time(step)
+  year = number((time / journey.planet.year).floor() + 1.0, 0)
+  "day {number(time, 2)} (year {year}, northern {journey.planet.northern_season(time).name})"
+}
+
+pub fn place(grid: Grid, pixel: Pixel) -> Text {
+  north = grid.latitude(pixel.row).to_degrees()
+  east = grid.longitude(pixel.column).to_degrees()
+  latitude = "{number(north.abs(), 2)}°{if north < 0.0 { "S" } else { "N" }}"
+  "{latitude} {number(east.abs(), 2)}°{if east < 0.0 { "W" } else { "E" }}"
+}
+
+pub fn verdict(outcome: Outcome) -> Text {
+  match outcome.fatal_step() {
+    none => "The city survives to {date(outcome.journey, outcome.journey.steps)}."
+    some(0) => "All routes end on {date(outcome.journey, 0)}: no land is in the chosen twilight."
+    some(step) => "All routes end on {date(outcome.journey, step)}."
+  }
+}
+
+// None if the city has nowhere to start.
+pub fn itinerary(outcome: Outcome) -> Text? {
+  grid = outcome.journey.land.grid
+  first = place(grid, try outcome.route.first())
+  last = place(grid, try outcome.route.last())
+  moves = List.filled_by(outcome.route.size, step => outcome.km_to(step))
+  top_speed = (try moves.max_by(km => km)) / outcome.journey.step_hours()
+  which = if outcome.fatal_step() is none { "One route" } else { "One of the last routes" }
+  length = number(moves.sum(), 0).with_commas()
+  "{which} goes {length} km from {first} to {last}, at up to {number(top_speed, 2)} km/h."
+}
+
+// Says when the verdict may come from the size of the steps or the pixels, and not from the planet.
+fn cautions(outcome: Outcome) -> List<Text> {
+  journey = outcome.journey
+  var lines = List<Text>()
+  if (journey.planet.top_sun_rate() * journey.time(1)).to_degrees() > journey.band.width() {
+    lines.push("Caution: the sun can cross the whole band between two steps. Try a shorter --step.")
+  }
+
+  is_caught = outcome.fatal_step() is some(step) and step > 0
+  if is_caught and 0.0 < journey.step_km() < 5.0 * journey.pixel_km() {
+    lines.push(
+      "Caution: moves this short lose much of their speed to whole pixels. Try a larger --width."
+    )
+  }
+
+  lines
+}
+
+pub fn summary(outcome: Outcome) -> Text {
+  journey = outcome.journey
+  var lines: List<Text> = [verdict(outcome)]
+  if itinerary(outcome) is some(line) { lines.push(line) }
+  (hours, km) = (number(journey.step_hours(), 2), number(journey.step_km(), 1))
+  pixel = number(journey.pixel_km(), 1)
+  lines.push("In each step of {hours} hours, the city can go {km} km. A pixel is {pixel} km tall.")
+  lines.append(cautions(outcome))
+  lines.join("\n")
+}
+
+pub fn route_csv(outcome: Outcome) -> Text {
+  journey = outcome.journey
+  grid = journey.land.grid
+  var csv = "day,latitude,longitude,sun_height,side,km_per_hour\n"
+  for step, pixel in outcome.route {
+    sky = journey.sky(step)
+    cells: List<Text> = [
+      number(journey.time(step), 6),
+      number(grid.latitude(pixel.row).to_degrees(), 6),
+      number(grid.longitude(pixel.column).to_degrees(), 6),
+      number(sky.sun_height(grid.center(pixel)), 3),
+      if sky.is_on_side(grid.center(pixel), :dusk) { "dusk" } else { "dawn" },
+      number(outcome.km_to(step) / journey.step_hours(), 3),
+    ]
+    csv.add("{cells.join(",")}\n")
+  }
+
+  csv
+}
