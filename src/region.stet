@@ -42,6 +42,10 @@ pub fn Region.select(grid: Grid, passes: pure fn(Pixel) -> Bool) -> Region {
   Region.by_rows(grid, row => runs_in_row(grid, row, passes))
 }
 
+pub fn Region.rows_where(self, passes: fn(u16) -> Bool) -> Region {
+  Region { runs: @runs.filter(run => passes(run.row)) }
+}
+
 pub fn Region.pixels(self) -> List<Pixel> {
   var pixels = List<Pixel>()
   for run in @runs {
