@@ -2,20 +2,24 @@
 import cli
 import io
 import system
+import ./atlas
 import ./journey { Journey }
 import ./land { DrawingError }
 import ./options { Options, Refusal }
 import ./report
 import ./route { Outcome }
 
+const default_folder = "twilight-maps"
+
 fn read_journey(options: Options) -> Journey {
   drawing = options.seas.map(file => io.read_text(file.path()))
   options.journey(drawing)
 }
 
-fn save(outcome: Outcome, folder: Path) {
+fn save(outcome: Outcome, maps: Size, folder: Path) {
   io.make_folders(folder)
   io.save("{folder}/route.csv", report.route_csv(outcome))
+  io.save("{folder}/maps.svg", atlas.draw(outcome, maps))
 }
 
 fn report_error(exit_code: u8, message: Str) -> u8 {
@@ -33,7 +37,11 @@ fn main() -> u8 {
   }
 
   outcome = route.plan(journey)
-  save(outcome, options.out?.path() else "twilight-maps") catch e { return report_error(3, "{e}") }
+  save(outcome, options.maps, options.out?.path() else default_folder) catch e {
+    return report_error(3, "{e}")
+  }
+
   Console.print(report.summary(outcome))
+  Console.print("Saved maps.svg and route.csv in {options.out?.text() else default_folder}.")
   0
 }

@@ -16,6 +16,7 @@ test "a city that keeps pace has its route saved" with scenarios {
       The city survives to day 2 (year 1, northern spring).
       One route goes 1,111 km from 2.5°S 92.5°E to 2.5°S 82.5°E, at up to 23.14 km/h.
       In each step of 24 hours, the city can go 576 km. A pixel is 556 km tall.
+      Saved maps.svg and route.csv in a/b.
 
       """
     expect read_file("a/b/route.csv") == """
@@ -40,6 +41,7 @@ test "a water world has no route" with scenarios {
     expect run_command("--width 36 --sea-percent 100").stdout.lines()[0]
       == "All routes end on day 0 (year 1, northern spring): no land is in the chosen twilight."
     expect read_file("twilight-maps/route.csv") == csv_header
+    expect read_file("twilight-maps/maps.svg") is some(svg) and svg.contains("nowhere to stand")
   })
 }
 

@@ -42,6 +42,25 @@ pub fn View.shows(self, place: Direction) -> Bool {
 
 fn coordinates(point: Point) -> Text { "{number(point.x, 2)} {number(point.y, 2)}" }
 
+// Meridians and parallels, every 30°. In a polar view they have to be clipped.
+pub fn View.graticule_path(self) -> Text {
+  var path = ""
+  for east in -180..180 by 30 {
+    ends = [-pi / 2.0, pi / 2.0].map(pole => coordinates(@project(pole, F64(east).to_radians())))
+    path.add("M{ends.join(" ")}")
+  }
+
+  for north in -60..=60 by 30 {
+    points = List.filled_by(73, index => {
+      coordinates(@project(F64(north).to_radians(), F64(5 * index - 180).to_radians()))
+    })
+
+    path.add("M{points.join(" ")}")
+  }
+
+  path
+}
+
 // A straight edge needs only its ends, but a parallel is curved in a polar view.
 fn View.needs(self, grid: Grid, before: Corner, corner: Corner, after: Corner) -> Bool {
   if before.x == after.x { return false }

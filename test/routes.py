@@ -1,5 +1,5 @@
 #!/usr/bin/env python3
-"""Runs the built program on full-sized maps, and checks each saved route against the spec.
+"""Runs the built program on full-sized maps, and checks each saved route and map against the spec.
 
 The sun's height comes from the textbook's declination and hour angle, and shares no code with the
 program's vectors.
@@ -7,7 +7,9 @@ program's vectors.
 import csv
 import os
 import subprocess
+from functools import cache
 from math import asin, atan, atan2, cos, degrees, dist, hypot, pi, radians, sin, sqrt, tan, tau
+from xml.etree import ElementTree
 
 SEAS = [
     "########################",
@@ -24,8 +26,8 @@ SEAS = [
 YEAR, RADIUS, LOW, HIGH = 300, 5000, -14, -1
 
 
-def sun_height(planet, day, latitude, longitude):
-    e, tilt, perihelion = planet["eccentricity"], radians(planet["tilt"]), radians(planet["perihelion"])
+@cache
+def sun_among_stars(e, tilt, perihelion, day):
     at_equinox = 2 * atan(sqrt((1 - e) / (1 + e)) * tan(-perihelion / 2))
     mean = (at_equinox - e * sin(at_equinox) + tau * day / YEAR) % tau
     anomaly = pi
@@ -34,14 +36,56 @@ def sun_height(planet, day, latitude, longitude):
     ecliptic = atan2(sqrt(1 - e * e) * sin(anomaly), cos(anomaly) - e) + perihelion
     declination = asin(sin(tilt) * sin(ecliptic))
     ascension = atan2(cos(tilt) * sin(ecliptic), cos(ecliptic))
+    return declination, ascension
+
+
+def sun_height(planet, day, latitude, longitude):
+    orbit = planet["eccentricity"], radians(planet["tilt"]), radians(planet["perihelion"])
+    declination, ascension = sun_among_stars(*orbit, day)
     hour = tau * day * (1 / planet["day"] + 1 / YEAR) + longitude - ascension
     return degrees(asin(sin(latitude) * sin(declination) + cos(latitude) * cos(declination) * cos(hour)))
+
+
+def vector(latitude, longitude):
+    return cos(latitude) * cos(longitude), cos(latitude) * sin(longitude), sin(latitude)
 
 
 def is_land(x, y, z):
     row = int((0.5 - atan2(z, hypot(x, y)) / pi) * len(SEAS))
     column = int((0.5 + atan2(y, x) / tau) * len(SEAS[0])) % len(SEAS[0])
     return SEAS[row][column] == "#"
+
+
+def pixels_inside(path, width):
+    """Fills the path of an area on the flat map, by the even-odd rule."""
+    edges = {}
+    for loop in path.replace("M", "").split("Z")[:-1]:
+        numbers = [round(float(number) * width / 720) for number in loop.split()]
+        corners = list(zip(numbers[::2], numbers[1::2]))
+        for (x, y), (_, next_y) in zip(corners, corners[1:] + corners[:1]):
+            for row in range(min(y, next_y), max(y, next_y)):
+                edges.setdefault(row, []).append(x)
+    for row, xs in edges.items():
+        xs.sort()
+        for left, right in zip(xs[::2], xs[1::2]):
+            yield from ((row, column) for column in range(left, right))
+
+
+def check_last_map(options, day):
+    """Each pixel has to be painted once, and as what it is."""
+    width = options.get("width", 720)
+    last_map = ElementTree.parse("maps/maps.svg").findall(".//*[@clip-path='url(#flat)']")[-1]
+    painted = set()
+    for light, low, high in [("day", HIGH, 90), ("twilight", LOW, HIGH), ("night", -90, LOW)]:
+        for ground in ["land", "sea"]:
+            area = last_map.find(f"*[@class='area {light}_{ground}']")
+            for row, column in pixels_inside(area.get("d"), width):
+                assert (row, column) not in painted
+                painted.add((row, column))
+                place = pi / 2 - (row + 0.5) * tau / width, (column + 0.5) * tau / width - pi
+                assert low - 1e-5 <= sun_height(options, day, *place) <= high + 1e-5, (row, column)
+                assert is_land(*vector(*place)) == (ground == "land"), (row, column)
+    assert len(painted) == width * width // 2
 
 
 def check(verdict, **options):
@@ -58,7 +102,7 @@ def check(verdict, **options):
     for stop in stops:
         day = float(stop["day"])
         latitude, longitude = radians(float(stop["latitude"])), radians(float(stop["longitude"]))
-        here = (cos(latitude) * cos(longitude), cos(latitude) * sin(longitude), sin(latitude))
+        here = vector(latitude, longitude)
         # The allowances are for the six decimal places of the saved day.
         assert LOW - 1e-5 <= sun_height(options, day, latitude, longitude) <= HIGH + 1e-5, stop
         assert is_land(*here), stop
@@ -72,6 +116,7 @@ def check(verdict, **options):
         before = day, longitude, here
 
     assert (day == YEAR) == summary.startswith("The city survives"), summary
+    check_last_map(options, day)
     return crossings
 
 

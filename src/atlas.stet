@@ -1,0 +1,229 @@
+// The picture: a row of maps for the whole route, and then a row for each of several dates.
+import markup
+import ./grid { Pixel }
+import ./journey { Journey }
+import ./light { Light, Sky }
+import ./region { Region }
+import ./report { number }
+import ./route { Outcome }
+import ./view { View }
+
+const margin = 30
+const gap = 20
+const page_width = 2 * margin + 2 * gap + View.all.sum(each => each.width)
+const header_height = 160
+const row_height = view.height + 60
+
+table Paint     | color: Str | label: Str {
+  day_land      | "#eadfb4"  | "Day"
+  day_sea       | "#8fc3dd"  | "at sea"
+  twilight_land | "#c9605a"  | "Twilight"
+  twilight_sea  | "#5d4a8f"  | "at sea"
+  night_land    | "#3d3f52"  | "Night"
+  night_sea     | "#131f4a"  | "at sea"
+  reachable     | "#ffab3d"  | "Twilight that the city could have reached"
+}
+
+table paint_for(light: Light, is_land: Bool) -> Paint {
+  :day      | true  => :day_land
+  :day      | false => :day_sea
+  :twilight | true  => :twilight_land
+  :twilight | false => :twilight_sea
+  :night    | true  => :night_land
+  :night    | false => :night_sea
+}
+
+data Layer { paint: Paint, region: Region }
+data Leg { color: Text, stops: List<Pixel> }
+data Marker { label: Int, pixel: Pixel }
+
+// What one row of maps shows.
+data Scene {
+  title: Text,
+  detail: Text,
+  layers: List<Layer>,
+  legs: List<Leg>,
+  markers: List<Marker>,
+}
+
+// Evenly spaced, and ending with the last step that has a route.
+fn steps_to_show(route_size: Size, maps: Size) -> List<Int> {
+  last = max(route_size - 1, 0)
+  count = min(maps, last + 1)
+  List.filled_by(count, index => if count == 1 { last } else { index * last / (count - 1) })
+}
+
+fn light_layers(journey: Journey, sky: Sky) -> List<Layer> {
+  grid = journey.land.grid
+  Paint.all.filter(paint => paint != :reachable).map(paint => {
+    region = Region.select(grid, pixel => {
+      paint_for(sky.light(grid.center(pixel), journey.band), journey.land.has(pixel)) == paint
+    })
+
+    Layer { paint, region }
+  })
+}
+
+// The stops since the date before this one, or since the start.
+fn leg_stops(outcome: Outcome, steps: [Int], index: Int) -> [Pixel] {
+  since = if index == 0 { 0 } else { steps[index - 1] }
+  outcome.route[since..steps[index] + 1]
+}
+
+fn dated_scene(outcome: Outcome, steps: [Int], index: Int) -> Scene {
+  journey = outcome.journey
+  grid = journey.land.grid
+  step = steps[index]
+  sky = journey.sky(step)
+  var scene = Scene {
+    title: "{index + 1}. On {report.date(journey, step)}",
+    detail: "The city has nowhere to stand.",
+    layers: light_layers(journey, sky),
+    legs: [],
+    markers: [],
+  }
+
+  city = outcome.route.get(step) else return scene
+
+  height = number(sky.sun_height(grid.center(city)), 1)
+  heading = if sky.is_on_side(grid.center(city), :dusk) { "sinking" } else { "rising" }
+  share = number(100.0 * outcome.reachable[step].share_of_globe(grid), 2)
+  scene.detail =
+    "The city is at {report.place(grid, city)}, with the sun at {height}° and {heading}."
+      + " It could have reached {share}% of the globe."
+  scene.layers.push(Layer { paint: :reachable, region: outcome.reachable[step] })
+  scene.legs.push(Leg { color: "#ffffff", stops: leg_stops(outcome, steps, index) })
+  scene.markers.push(Marker { label: index + 1, pixel: city })
+  scene
+}
+
+fn overview(outcome: Outcome, steps: [Int]) -> Scene? {
+  land = outcome.journey.land
+  var scene = Scene {
+    title: "The whole route",
+    detail: try report.itinerary(outcome),
+    layers: [
+      Layer { paint: :night_sea, region: Region.select(land.grid, _ => true) },
+      Layer { paint: :night_land, region: Region.select(land.grid, pixel => land.has(pixel)) },
+    ],
+    legs: [],
+    markers: [],
+  }
+
+  for index, step in steps {
+    hue = (80 - 250 * index / steps.size).floor_mod(360)  // From yellow, through red, to blue.
+    scene.legs.push(Leg { color: "hsl({hue},100%,72%)", stops: leg_stops(outcome, steps, index) })
+    scene.markers.push(Marker { label: index + 1, pixel: outcome.route[step] })
+  }
+
+  scene
+}
+
+fn draw_map(journey: Journey, scene: Scene, seen: View) -> Html {
+  grid = journey.land.grid
+  var shapes = List<Html>(), markers = List<Html>()
+  for layer in scene.layers {
+    path = seen.area_path(grid, layer.region)
+    shapes.push("<path class='area {layer.paint.name}' fill='{layer.paint.color}' d='{path}'/>\n")
+  }
+
+  shapes.push("<path class='graticule' d='{seen.graticule_path()}'/>\n")
+  for leg in scene.legs {
+    path = seen.route_path(grid, leg.stops)
+    shapes.push(
+      "<path class='halo' d='{path}'/><path class='leg' stroke='{leg.color}' d='{path}'/>\n"
+    )
+  }
+
+  for marker in scene.markers {
+    place = grid.center(marker.pixel)
+    if not seen.shows(place) { continue }
+    (x, y) = (number(seen.point(place).x, 2), number(seen.point(place).y, 2))
+    markers.push("""
+      <g class='city' transform='translate({x} {y})'><circle r='8'/><text y='4'>{marker.label}</text></g>
+      """)
+  }
+
+  if seen == :flat { return "<g clip-path='url(#flat)'>{shapes}</g>{markers}" }
+  "<g clip-path='url(#polar)'>{shapes}</g>{markers}<text class='detail' y='14'>{seen.title}</text>"
+}
+
+fn draw_row(journey: Journey, scene: Scene, top: Int) -> Html {
+  var maps = List<Html>(), left = 0
+  for seen in View.all {
+    maps.push("<g transform='translate({left} 32)'>{draw_map(journey, scene, seen)}</g>\n")
+    left += seen.width + gap
+  }
+
+  """
+    <g transform='translate({margin} {top})'>
+    <text y='20' class='date'>{scene.title}<tspan class='detail' dx='16'>{scene.detail}</tspan></text>
+    {maps}</g>
+
+    """
+}
+
+fn draw_legend() -> List<Html> {
+  var keys = List<Html>(), left = margin
+  for paint in Paint.all {
+    keys.push("""
+      <rect x='{left}' y='118' width='22' height='16' fill='{paint.color}' stroke='#4a5170'/>
+      <text x='{left + 29}' y='131' class='detail'>{paint.label}</text>
+      """)
+    left += 52 + 7 * paint.label.size
+  }
+
+  keys
+}
+
+fn describe(journey: Journey) -> Text {
+  planet = journey.planet
+  side = if journey.side == :either { "twilight" } else { journey.side.name }
+  "Tilt {planet.tilt}°, eccentricity {planet.eccentricity}, radius {journey.radius} km."
+    + " In Earth days, noon comes every {planet.day} and a year is {planet.year}."
+    + " The city can go {journey.speed} km/h, and needs {side},"
+    + " with the sun from {journey.band.low}° to {journey.band.high}°."
+}
+
+const style: Html = """
+  <style>
+  text \{ font-family: Georgia, serif; fill: #f4ead2 }
+  .verdict \{ font-size: 34px }
+  .date \{ font-size: 19px }
+  .detail \{ font-size: 14px; fill: #a9afc9 }
+  .area \{ fill-rule: evenodd; shape-rendering: crispEdges }
+  .graticule \{ fill: none; stroke: #7d84a3; stroke-width: 0.6; opacity: 0.4 }
+  .leg, .halo \{ fill: none; stroke-width: 2.2; stroke-linejoin: round; stroke-linecap: round }
+  .halo \{ stroke: #0b0e1c; stroke-width: 4; opacity: 0.7 }
+  .city circle \{ fill: #fff; stroke: #0b0e1c; stroke-width: 1.5 }
+  .city text \{ font: bold 11px sans-serif; fill: #0b0e1c; text-anchor: middle }
+  </style>
+  """
+
+pub fn draw(outcome: Outcome, maps: Size) -> Text {
+  journey = outcome.journey
+  steps = steps_to_show(outcome.route.size, maps)
+  var rows = List<Html>()
+  if overview(outcome, steps) is some(scene) { rows.push(draw_row(journey, scene, header_height)) }
+  for index in 0..steps.size {
+    top = header_height + rows.size * row_height
+    rows.push(draw_row(journey, dated_scene(outcome, steps, index), top))
+  }
+
+  height = header_height + rows.size * row_height
+  radius = view.height / 2
+  page: Html = """
+    <svg xmlns='http://www.w3.org/2000/svg' viewBox='0 0 {page_width} {height}' width='{page_width}' height='{height}'>
+    <title>Following the Twilight</title>
+    {style}
+    <clipPath id='flat'><rect width='{View.flat.width}' height='{view.height}'/></clipPath>
+    <clipPath id='polar'><circle cx='{radius}' cy='{radius}' r='{radius}'/></clipPath>
+    <rect width='100%' height='100%' fill='#0b0e1c'/>
+    <text x='{margin}' y='62' class='verdict'>{report.verdict(outcome)}</text>
+    <text x='{margin}' y='94' class='detail'>{describe(journey)}</text>
+    {draw_legend()}
+    {rows}</svg>
+
+    """
+  page.xml()
+}

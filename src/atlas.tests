@@ -1,0 +1,24 @@
+import ./route { plan }
+import ./worlds { random_world }
+
+test "the dates are evenly spaced, end with the route, and don't repeat" {
+  expect steps_to_show(101, 5) == [0, 25, 50, 75, 100]
+  expect steps_to_show(101, 1) == [100]
+  expect steps_to_show(3, 9) == [0, 1, 2]
+  expect steps_to_show(each(0, 1), 9) == [0]
+}
+
+test "each pixel is painted exactly once" {
+  journey = random_world(each(0..30))
+  layers = light_layers(journey, journey.sky(3))
+  for pixel in Region.select(journey.land.grid, _ => true).pixels() {
+    expect layers.count(layer => layer.region.has(pixel)) == 1
+  }
+}
+
+test "any outcome is drawn, with its verdict and a row for each date" {
+  outcome = plan(random_world(each(0..60)))
+  svg = draw(outcome, 3)
+  expect svg.contains(report.verdict(outcome)) and not svg.contains("NaN")
+  expect svg.count("url(#flat)") == min(outcome.route.size, 3) + 1
+}
