@@ -87,10 +87,10 @@ fn dated_scene(outcome: Outcome, steps: [Int], index: Int) -> Scene {
 
   height = number(sky.sun_height(grid.center(city)), 1)
   heading = if sky.is_on_side(grid.center(city), :dusk) { "sinking" } else { "rising" }
-  share = number(100.0 * outcome.reachable[step].share_of_globe(grid), 2)
+  area = number(journey.surface_area() * outcome.reachable[step].share_of_globe(grid), 0)
   scene.detail =
     "The city is at {report.place(grid, city)}, with the sun at {height}° and {heading}."
-      + " It could have reached {share}% of the globe."
+      + " It could be anywhere in {area.with_commas()} km²."
   scene.layers.push(Layer { paint: :reachable, region: outcome.reachable[step] })
   scene.legs.push(Leg { color: "#ffffff", stops: leg_stops(outcome, steps, index) })
   scene.markers.push(Marker { label: index + 1, pixel: city })

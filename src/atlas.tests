@@ -1,5 +1,5 @@
 import ./route { plan }
-import ./worlds { random_world }
+import ./worlds { random_world, upright_world }
 
 test "the dates are evenly spaced, end with the route, and don't repeat" {
   expect steps_to_show(101, 5) == [0, 25, 50, 75, 100]
@@ -21,4 +21,9 @@ test "any outcome is drawn, with its verdict and a row for each date" {
   svg = draw(outcome, 3)
   expect svg.contains(report.verdict(outcome)) and not svg.contains("NaN")
   expect svg.count("url(#flat)") == min(outcome.route.size, 3) + 1
+}
+
+test "a single pixel that's left has its area given" {
+  journey = Journey { ..upright_world("#", 0.0), start: Pixel { row: 17, column: 54 } }
+  expect draw(plan(journey), 1).contains("It could be anywhere in 308,716 km².")
 }

@@ -1,4 +1,5 @@
 // The writer's question, and the rules that an answer has to keep.
+import math { pi }
 import ./crossing
 import ./grid { Pixel }
 import ./land { Land }
@@ -31,6 +32,9 @@ pub fn Journey.step_hours(self) -> F64 { 24.0 * @time(1) }
 pub fn Journey.step_km(self) -> F64 { @speed * @step_hours() }
 
 pub fn Journey.pixel_km(self) -> F64 { @radius * @land.grid.pixel_angle() }
+
+// In square kilometers.
+pub fn Journey.surface_area(self) -> F64 { 4.0 * pi * @radius * @radius }
 
 pub fn Journey.km_between(self, from: Pixel, to: Pixel) -> F64 {
   @radius * @land.grid.angle_between(from, to)
