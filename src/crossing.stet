@@ -33,13 +33,14 @@ fn is_dry_over_pole(land: Land, from: Pixel, to: Pixel) -> Bool {
 pub fn is_dry_between(land: Land, from: Pixel, to: Pixel) -> Bool {
   require land.grid.has(from), land.grid.has(to)
 
+  // This works back from `to`, since the water that cuts a place off is usually close to it.
   grid = land.grid
-  east = grid.columns_east(from.column, to.column)
+  east = grid.columns_east(to.column, from.column)
   if 2 * east.abs() == grid.width { return is_dry_over_pole(land, from, to) }
 
-  (start, end) = (grid.latitude(from.row), grid.latitude(to.row))
+  (start, end) = (grid.latitude(to.row), grid.latitude(from.row))
   if east == 0 {
-    return is_column_dry(land, from.column, min(start, end), max(start, end))
+    return is_column_dry(land, to.column, min(start, end), max(start, end))
   }
 
   // After x radians of longitude, a great circle has tan(latitude) = a cos x + b sin x.
@@ -56,7 +57,7 @@ pub fn is_dry_between(land: Land, from: Pixel, to: Pixel) -> Bool {
     // In the column where the arc turns, it goes beyond both its entry and its exit.
     north = if was_rising and not is_rising { a.hypot(b).atan() } else { max(entry, exit) }
     south = if is_rising and not was_rising { -a.hypot(b).atan() } else { min(entry, exit) }
-    column = (from.column + east.sign() * crossed).floor_mod(grid.width)
+    column = (to.column + east.sign() * crossed).floor_mod(grid.width)
     if not is_column_dry(land, u16(column), south, north) { return false }
 
     entry = exit
