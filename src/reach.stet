@@ -50,6 +50,16 @@ pub fn Source.spans(self, grid: Grid, from_column: u16, to_column: u16) -> Bool 
 
 // The run's pixel that's the fewest columns away, going either way around.
 pub fn Source.nearest(self, grid: Grid, column: u16) -> Pixel {
+  require @run.last < grid.width, column < grid.width
+
+  // So if this pixel is out of reach, the search can skip the whole run.
+  claim @run.has(result)
+  claim every other: u16 {
+    if @run.first <= other <= @run.last {
+      grid.columns_east(result.column, column).abs() <= grid.columns_east(other, column).abs()
+    }
+  }
+
   Run { row, first, last } = @run
   if first <= column <= last { return Pixel { row, column } }
   is_first = grid.columns_east(first, column).abs() <= grid.columns_east(last, column).abs()

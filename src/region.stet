@@ -7,6 +7,10 @@ pub data Run { row: u16, first: u16, last: u16 } where first <= last
 
 pub fn Run.has(self, pixel: Pixel) -> Bool { pixel.row == @row and @first <= pixel.column <= @last }
 
+pub spec fn covers(runs: [Run], pixel: Pixel) -> Bool {
+  any run in runs { run.has(pixel) }
+}
+
 pub type Region { pub readonly runs: List<Run> }
 
 pub fn Region.has(self, pixel: Pixel) -> Bool { @runs.any(run => run.has(pixel)) }
@@ -14,8 +18,21 @@ pub fn Region.is_empty(self) -> Bool { @runs.is_empty() }
 
 // The pixels of one row that pass the test.
 pub fn runs_in_row(grid: Grid, row: u16, passes: pure fn(Pixel) -> Bool) -> List<Run> {
+  claim every pixel: Pixel {
+    covers(result, pixel) == (pixel.row == row and pixel.column < grid.width and passes(pixel))
+  }
+
   var runs = List<Run>(), first = 0
   for column in 0..grid.width {
+    invariant 0 <= first <= column
+    invariant every pixel: Pixel {
+      covers(runs, pixel) == (pixel.row == row and pixel.column < first and passes(pixel))
+    }
+
+    invariant every pixel: Pixel {
+      if pixel.row == row and first <= pixel.column < column { passes(pixel) }
+    }
+
     if not passes(Pixel { row, column: u16(column) }) {
       if first < column {
         runs.push(Run { row, first: u16(first), last: u16(column - 1) })
