@@ -37,11 +37,24 @@ pub fn Reach.span(self, from_row: u16, to_row: u16) -> Size? {
   reach.spans.get(from_row - reach.first_row)
 }
 
+pub spec fn Reach.allows(self, grid: Grid, from: Pixel, to: Pixel) -> Bool {
+  grid.has(from)
+    and grid.has(to)
+    and @span(from.row, to.row) is some(span)
+    and grid.columns_east(from.column, to.column).abs() <= span
+}
+
 // A run that a move into some row could start from, and the most columns that the move can span.
 pub data Source { run: Run, span: Size }
 
+// The nearest rows come first.
 pub fn Reach.sources(self, region: Region, to_row: u16) -> List<Source> {
-  region.runs.filter_map(run => @span(run.row, to_row).map(span => Source { run, span }))
+  claim every run in region.runs {
+    if @span(run.row, to_row) is some(span) { result.has(Source { run, span }) }
+  }
+
+  sources = region.runs.filter_map(run => @span(run.row, to_row).map(span => Source { run, span }))
+  sources.sorted_by(source => (Int(source.run.row) - to_row).abs())
 }
 
 pub fn Source.spans(self, grid: Grid, from_column: u16, to_column: u16) -> Bool {

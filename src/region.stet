@@ -50,9 +50,31 @@ pub fn runs_in_row(grid: Grid, row: u16, passes: pure fn(Pixel) -> Bool) -> List
 }
 
 pub fn Region.by_rows(grid: Grid, runs_of: pure fn(u16) -> List<Run>) -> Region {
+  claim every pixel: Pixel {
+    if pixel.row < grid.height() and covers(runs_of(pixel.row), pixel) {
+      covers(result.runs, pixel)
+    }
+  }
+
+  rows = parallel.filled_by(grid.height(), row => runs_of(u16(row)))
+  Region { runs: join_rows(rows) }
+}
+
+fn join_rows(rows: [List<Run>]) -> List<Run> {
+  claim every row in rows {
+    every run in row { result.has(run) }
+  }
+
   var runs = List<Run>()
-  for row in parallel.filled_by(grid.height(), row => runs_of(u16(row))) { runs.extend(row) }
-  Region { runs }
+  for at, row in rows {
+    invariant every done in rows[..at] {
+      every run in done { runs.has(run) }
+    }
+
+    runs.extend(row)
+  }
+
+  runs
 }
 
 pub fn Region.select(grid: Grid, passes: pure fn(Pixel) -> Bool) -> Region {

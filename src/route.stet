@@ -28,6 +28,7 @@ pub fn Outcome.km_to(self, step: Int) -> F64 {
 
 pub fn plan(take journey: Journey) -> Outcome {
   claim identical(result.journey, old journey)
+  claim result.route.size == search.reachable_places(old journey).size
 
   reachable = search.reachable_places(journey)
   route = trace_back(journey, reachable)

@@ -5,9 +5,23 @@ import ./journey { Journey }
 import ./land { Land }
 import ./light { Sky }
 import ./reach { Reach, Source }
-import ./region { Region, runs_in_row }
+import ./region { Region, Run, covers, runs_in_row }
+
+spec fn is_open_move(land: Land, source: Source, from: Pixel, to: Pixel) -> Bool {
+  land.grid.has(from)
+    and land.grid.has(to)
+    and source.run.has(from)
+    and source.spans(land.grid, from.column, to.column)
+    and is_dry_between(land, from, to)
+}
 
 fn can_arrive(land: Land, sources: [Source], to: Pixel) -> Bool {
+  claim every source in sources {
+    every from: Pixel {
+      if is_open_move(land, source, from, to) { result }
+    }
+  }
+
   // Short moves are the cheapest to follow and the likeliest to be dry, so they're tried first.
   var is_any_in_reach = false
   for source in sources {
@@ -22,7 +36,15 @@ fn can_arrive(land: Land, sources: [Source], to: Pixel) -> Bool {
 }
 
 fn can_arrive_from(land: Land, source: Source, to: Pixel) -> Bool {
+  claim every from: Pixel {
+    if is_open_move(land, source, from, to) { result }
+  }
+
   for column in source.run.first..=source.run.last {
+    invariant every tried: Pixel {
+      if tried.column < column { not is_open_move(land, source, tried, to) }
+    }
+
     from = Pixel { row: source.run.row, column }
     if source.spans(land.grid, column, to.column) and is_dry_between(land, from, to) { return true }
   }
@@ -30,31 +52,114 @@ fn can_arrive_from(land: Land, source: Source, to: Pixel) -> Bool {
   false
 }
 
+spec fn is_legal_move(journey: Journey, reach: Reach, sky: Sky, from: Pixel, to: Pixel) -> Bool {
+  reach.allows(journey.land.grid, from, to)
+    and is_dry_between(journey.land, from, to)
+    and journey.can_stand(sky, to)
+}
+
+spec fn has_way_in(journey: Journey, sources: [Source], sky: Sky, to: Pixel) -> Bool {
+  journey.can_stand(sky, to) and any source in sources {
+    any from: Pixel { is_open_move(journey.land, source, from, to) }
+  }
+}
+
+fn arrivals(journey: Journey, sources: [Source], sky: Sky, row: u16) -> List<Run> {
+  claim every to: Pixel {
+    if to.row == row and has_way_in(journey, sources, sky, to) { covers(result, to) }
+  }
+
+  var is_reached = List.filled(journey.land.grid.width, false)
+  for column in 0..journey.land.grid.width {
+    invariant every done: Pixel {
+      if done.row == row and done.column < column and has_way_in(journey, sources, sky, done) {
+        is_reached[done.column]
+      }
+    }
+
+    to = Pixel { row, column: u16(column) }
+    is_reached[column] = journey.can_stand(sky, to) and can_arrive(journey.land, sources, to)
+  }
+
+  runs_in_row(journey.land.grid, row, pixel => is_reached[pixel.column])
+}
+
+fn advance_row(journey: Journey, reach: Reach, before: Region, sky: Sky, row: u16) -> List<Run> {
+  claim every from: Pixel, to: Pixel {
+    if to.row == row
+        and covers(before.runs, from)
+        and is_legal_move(journey, reach, sky, from, to) {
+      covers(result, to)
+    }
+  }
+
+  sources = reach.sources(before, row)
+  prove every from: Pixel, to: Pixel {
+    if to.row == row
+        and covers(before.runs, from)
+        and is_legal_move(journey, reach, sky, from, to) {
+      any source in sources { is_open_move(journey.land, source, from, to) }
+    }
+  }
+
+  if sources.is_empty() { return [] }
+  arrivals(journey, sources, sky, row)
+}
+
 // Where the city can be under this sky, if it was somewhere in `before` a step ago.
 fn advance(journey: Journey, reach: Reach, before: Region, sky: Sky) -> Region {
-  Region.by_rows(journey.land.grid, row => {
-    var sources = reach.sources(before, row)
-    if sources.is_empty() { return [] }
-    sources.sort_by(source => (Int(source.run.row) - row).abs())
-    runs_in_row(journey.land.grid, row, to => {
-      journey.can_stand(sky, to) and can_arrive(journey.land, sources, to)
-    })
-  })
+  // No shortcut loses a place that the city could move to.
+  claim every from: Pixel, to: Pixel {
+    if covers(before.runs, from) and is_legal_move(journey, reach, sky, from, to) {
+      covers(result.runs, to)
+    }
+  }
+
+  Region.by_rows(journey.land.grid, row => advance_row(journey, reach, before, sky, row))
+}
+
+spec fn is_legal_start(journey: Journey, pixel: Pixel) -> Bool {
+  pixel == (journey.start else pixel)
+    and journey.land.grid.has(pixel)
+    and journey.can_stand(journey.sky(0), pixel)
 }
 
 fn starting_places(journey: Journey) -> Region {
+  claim every pixel: Pixel {
+    if is_legal_start(journey, pixel) { covers(result.runs, pixel) }
+  }
+
   sky = journey.sky(0)
   Region.select(journey.land.grid, pixel => {
     (journey.start is none or journey.start == pixel) and journey.can_stand(sky, pixel)
   })
 }
 
+spec fn is_legal_route(journey: Journey, reach: Reach, route: [Pixel]) -> Bool {
+  0 < route.size <= journey.steps + 1
+    and is_legal_start(journey, route[0])
+    and every step in 1..route.size {
+      is_legal_move(journey, reach, journey.sky(step), route[step - 1], route[step])
+    }
+}
+
 // Where the city could be at each step. The list stops before the first step at which there's
 // nowhere, so its size is the step at which all routes end, if they do.
 pub fn reachable_places(journey: Journey) -> List<Region> {
+  // No route outlasts the search.
+  claim every route: List<Pixel> {
+    if is_legal_route(journey, Reach(journey), route) { route.size <= result.size }
+  }
+
   reach = Reach(journey)
   var history = List<Region>(), places = starting_places(journey)
   while not places.is_empty() {
+    invariant every route: List<Pixel> {
+      if is_legal_route(journey, reach, route) and history.size < route.size {
+        covers(places.runs, route[history.size])
+      }
+    }
+
     history.push(places)
     step = history.size
     if step > journey.steps { break }
