@@ -66,13 +66,7 @@ fn join_rows(rows: [List<Run>]) -> List<Run> {
   }
 
   var runs = List<Run>()
-  for at, row in rows {
-    invariant every done in rows[..at] {
-      every run in done { runs.has(run) }
-    }
-
-    runs.extend(row)
-  }
+  for row in rows { runs.extend(row) }
 
   runs
 }

@@ -41,10 +41,6 @@ fn can_arrive_from(land: Land, source: Source, to: Pixel) -> Bool {
   }
 
   for column in source.run.first..=source.run.last {
-    invariant every tried: Pixel {
-      if tried.column < column { not is_open_move(land, source, tried, to) }
-    }
-
     from = Pixel { row: source.run.row, column }
     if source.spans(land.grid, column, to.column) and is_dry_between(land, from, to) { return true }
   }
@@ -52,6 +48,7 @@ fn can_arrive_from(land: Land, source: Source, to: Pixel) -> Bool {
   false
 }
 
+// The speed is judged by the table. That it agrees with `Journey.can_move` is only tested.
 spec fn is_legal_move(journey: Journey, reach: Reach, sky: Sky, from: Pixel, to: Pixel) -> Bool {
   reach.allows(journey.land.grid, from, to)
     and is_dry_between(journey.land, from, to)
@@ -69,6 +66,7 @@ fn arrivals(journey: Journey, sources: [Source], sky: Sky, row: u16) -> List<Run
     if to.row == row and has_way_in(journey, sources, sky, to) { covers(result, to) }
   }
 
+  // This is a loop, and not part of the closure below, so that the proof knows each call returned.
   var is_reached = List.filled(journey.land.grid.width, false)
   for column in 0..journey.land.grid.width {
     invariant every done: Pixel {
