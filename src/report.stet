@@ -12,7 +12,10 @@ pub fn number(value: F64, places: Int) -> Text {
 pub fn date(journey: Journey, step: Int) -> Text {
   time = journey.time(step)
   year = number((time / journey.planet.year).floor() + 1.0, 0)
-  "day {number(time, 2)} (year {year}, northern {journey.planet.northern_season(time).name})"
+
+  // It has enough decimal places to tell one step from the next.
+  places = (-journey.time(1).log10()).ceil().to_int_clamped(2, 100)
+  "day {number(time, places)} (year {year}, northern {journey.planet.northern_season(time).name})"
 }
 
 pub fn place(grid: Grid, pixel: Pixel) -> Text {

@@ -11,6 +11,11 @@ test "a date has its year and season" {
     == "day 400 (year 2, northern summer)"
 }
 
+test "very short steps have different dates" {
+  journey = Journey { ..upright_world("#", 1.0), duration: 0.144 }
+  expect date(journey, 3).starts_with("day 0.003 ")
+}
+
 test "a place has its hemispheres" {
   expect place(Grid(72), Pixel { row: 0, column: 0 }) == "87.5°N 177.5°W"
   expect place(Grid(72), Pixel { row: 18, column: 36 }) == "2.5°S 2.5°E"
