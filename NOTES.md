@@ -1,8 +1,8 @@
 # Notes
 
 ## Open questions
-- **Is dawn as good as dusk?** The spec says "dusk" in its story and "band of twilight" in its rules. The band is taken as a range of the sun's height, so it has a morning side too.
-- **How long must the city last?** The spec doesn't say. The default is one orbit.
+- **Is dawn as good as dusk?** The spec says "dusk" in its story and "band of twilight" in its rules. The band is taken as a range of the sun's height, so it has a morning side too. `--side dusk` keeps the city where the sun isn't rising.
+- **How long must the city last?** The spec doesn't say. The default is one orbit, and surviving that doesn't mean surviving for ever.
 - **May the city hop over a strait between two time steps?** The spec only asks for land at each step. The safer answer is taken: it may not.
 
 ## Rules that must always hold
@@ -10,5 +10,16 @@
 2. At every time step, my city is inside the band of twilight that I chose.
 3. No move is faster than my city's top speed, even across the map's edge or over a pole.
 4. My city never crosses water between two steps.
-5. If I'm told that all routes end on a date, no route on that map lasts until then.
+5. If I'm told that all routes end on a date, no route on that map, with those time steps, lasts until then.
 6. Every pixel is exactly one of day, twilight and night.
+
+## Other rules
+- A pixel's light is that of its center, with no refraction. Both ends of the band are twilight.
+- A pixel with any drawn sea in it is sea. A move can't touch even the corner of one.
+- `--start` goes to the center of its pixel, and is refused if the city can't stand there on day 0.
+- Time steps are equal, and divide the duration. Without `--step`, the sun moves at most half of the band or 10° in one, whichever is less, and the city at most 12 pixels' height.
+- Of the routes that last longest, the one shown favors short moves and the middle of the band, and ends at dusk and near the equator if it can. It needn't be the shortest.
+- When all routes end, the maps and the route are still saved, up to the last step that has one.
+- A run replaces the two files in its folder.
+- The exit code is 0 for either verdict, 2 for bad input, and 3 if a file can't be saved.
+- Input is refused if it needs over 4 billion steps, or over 10 billion of the planet's days and years together, since the numbers wouldn't hold them.

@@ -1,0 +1,24 @@
+################################################
+################################################
+###########.....##################...###########
+########..........##############.......#########
+#######.............############........########
+########...####......#############.....#########
+#########...###.....####################......##
+###########.......##########....#######.........
+.############...##########........######........
+..#######################...........#######.....
+.########################....##......#######....
+####....##################...###.....###########
+###.......#################.........############
+###.........#################.....##############
+#####.........#################..###############
+#######.......#######...############.....#######
+########....#######.......########.........#####
+##################.........########.......######
+###################......#######################
+################################################
+################################################
+......########################################..
+...........###########################..........
+................................................
