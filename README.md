@@ -31,7 +31,7 @@ On four cores the default takes about a second. `--width 4320` takes about a min
 ## What's proved, checked and tested
 **Proved**
 - Each height of the sun is exactly one of day (above the band), twilight (in it) and night (below it).
-- No route outlasts the search: if any route keeps the rules until some step, the search gets that far too. This takes as given the sun's position, the test for water along a move, and the table of which pixels are one move apart. Those three are only tested.
+- No route outlasts the search: if any route keeps the rules until some step, the search gets that far too. This takes as given which pixels are land in the chosen twilight, the test for water along a move, and the table of which pixels are one move apart. Those three are only tested.
 - The columns between two pixels are counted the shorter way around, even across the map's edge.
 
 **Checked on every run,** before anything is saved: each stop of the route is on land and in the chosen twilight, and each move is within the city's speed and touches no sea.
