@@ -1,19 +1,16 @@
 # Notes
 
-## Open questions
-- **Is dawn as good as dusk?** The spec says "dusk" in its story and "band of twilight" in its rules. The band is taken as a range of the sun's height, so it has a morning side too. `--side dusk` keeps the city where the sun isn't rising.
-- **How long must the city last?** The spec doesn't say. The default is one orbit, and surviving that doesn't mean surviving for ever.
-- **May the city hop over a strait between two time steps?** The spec only asks for land at each step. The safer answer is taken: it may not.
-
 ## Rules that must always hold
 1. At every time step, my city is on land.
 2. At every time step, my city is inside the band of twilight that I chose.
 3. No move is faster than my city's top speed, even across the map's edge or over a pole.
-4. My city never crosses water between two steps.
+4. My city never crosses water between two steps, so it never hops a strait.
 5. If I'm told that all routes end on a date, no route on that map, with those time steps, lasts until then.
 6. Every pixel is exactly one of day, twilight and night.
 
 ## Other rules
+- Dawn counts as twilight unless `--side dusk` is given, which keeps the city where the sun isn't rising.
+- Without `--duration`, the city has to last one orbit. Surviving that doesn't mean surviving for ever.
 - A pixel's light is that of its center, with no refraction. Both ends of the band are twilight.
 - A pixel with any drawn sea in it is sea. A move can't touch even the corner of one.
 - `--start` goes to the center of its pixel, and is refused if the city can't stand there on day 0.
