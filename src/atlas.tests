@@ -1,5 +1,5 @@
 import ./route { plan }
-import ./worlds { random_world, upright_world }
+import ./worlds { belt, random_world, upright_world }
 
 test "the dates are evenly spaced, end with the route, and don't repeat" {
   expect steps_to_show(101, 5) == [0, 25, 50, 75, 100]
@@ -26,4 +26,10 @@ test "any outcome is drawn, with its verdict and a row for each date" {
 test "a single pixel that's left has its area given" {
   journey = Journey { ..upright_world("#", 0.0), start: Pixel { row: 17, column: 54 } }
   expect draw(plan(journey), 1).contains("It could be anywhere in 308,716 km².")
+}
+
+test "a picture that dooms a moving city says what the pixels may have cost it" {
+  svg = draw(plan(Journey { ..upright_world(belt("#"), 56.0), steps: 100 }), 1)
+  expect svg.contains("All routes end on day")
+  expect svg.contains("whole pixels may cost the city up to 98% of its speed")
 }
