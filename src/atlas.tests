@@ -33,3 +33,14 @@ test "a picture that dooms a moving city says what the pixels may have cost it" 
   expect svg.contains("All routes end on day")
   expect svg.contains("whole pixels may cost the city up to 98% of its speed")
 }
+
+test "the picture has the pixels' caution whenever a moving city is left behind" (seed: Int) {
+  outcome = plan(random_world(seed))
+  svg = draw(outcome, 1)
+  if outcome.journey.speed > 0.0 and outcome.fatal_step() is some(step) and step > 0 {
+    summary = report.summary(outcome)
+    expect summary.lines().last() is some(caution) and svg.contains(caution)
+  } else {
+    expect not svg.contains("Caution")
+  }
+}

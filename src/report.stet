@@ -64,6 +64,11 @@ fn cautions(outcome: Outcome) -> List<Text> {
 }
 
 pub fn summary(outcome: Outcome) -> Text {
+  // A moving city that sets out and doesn't last is always cautioned about the pixels.
+  claim if outcome.journey.speed > 0.0 and 0 < outcome.route.size <= outcome.journey.steps {
+    result.ends_with("% of its speed. Try a larger --width.")
+  }
+
   journey = outcome.journey
   var lines: List<Text> = [verdict(outcome)]
   if itinerary(outcome) is some(line) { lines.push(line) }

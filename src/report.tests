@@ -1,5 +1,5 @@
 import ./route { plan }
-import ./worlds { belt, upright_world }
+import ./worlds { belt, random_world, upright_world }
 
 test "numbers lose only the zeros after the point" {
   expect [100.0, 1.5, -0.001].map(value => number(value, 2)) == ["100", "1.5", "0"]
@@ -29,4 +29,36 @@ test "a city that stands still through steps of a whole day gets a caution" {
 test "a city that may have been caught by rounding gets a caution" {
   expect summary(plan(upright_world(belt("#"), 55.5))).contains("Try a larger --width.")
   expect cautions(plan(upright_world(belt("#"), 55.6))).is_empty()
+}
+
+// The share of its speed that the summary says the city may have lost, in percent.
+fn cautioned_percent(outcome: Outcome) -> Int? {
+  text = summary(outcome)
+  rest = try text.cut_text("whole pixels may cost the city up to ").1
+  rest.cut('%').0.to_int()
+}
+
+test "just the moving cities that are left behind are told the pixels' share" (seed: Int) {
+  world = random_world(seed)
+  journey = Journey { ..world, speed: each(world.speed, 0.0, 5e-324, 1e100) }
+  outcome = plan(journey)
+  if journey.speed == 0.0 or outcome.fatal_step() is none | some(0) {
+    expect cautioned_percent(outcome) is none
+    return
+  }
+
+  // It's the least whole percent of a move that covers a pixel's diagonal, or else all of it.
+  percent = cautioned_percent(outcome) else 0
+  diagonal = journey.pixel_km().hypot(journey.pixel_km())
+  expect 1 <= percent <= 100
+  expect F64(percent - 1) / 100.0 * journey.step_km() < diagonal
+  expect F64(percent) / 100.0 * journey.step_km() >= diagonal or percent == 100
+}
+
+test "a city outruns the twilight if the caution leaves it the speed to" (steps: u8, lead: u8) {
+  twilight_speed = 55.6
+  speed = twilight_speed + F64(lead) / 10.0
+  outcome = plan(Journey { ..upright_world(belt("#"), speed), steps: u32(steps) + 1 })
+  speed_left = speed * F64(100 - (cautioned_percent(outcome) else 0)) / 100.0
+  expect outcome.fatal_step() is none or speed_left < twilight_speed
 }
