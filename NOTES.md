@@ -7,6 +7,7 @@
 4. My city never crosses water between two steps, so it never hops a strait.
 5. If I'm told that all routes end on a date, no route on that map, with those time steps, lasts until then.
 6. Every pixel is exactly one of day, twilight and night.
+7. I'm never told that the twilight left my moving city behind without being told how much speed the pixels may have cost it.
 
 ## Other rules
 - Dawn counts as twilight unless `--side dusk` is given, which keeps the city where the sun isn't rising.
@@ -17,6 +18,7 @@
 - Time steps are equal, and divide the duration. Without `--step`, the sun moves at most half of the band or 10° in one, whichever is less, and the city at most 12 pixels' height.
 - Of the routes that last longest, the one shown favors short moves and the middle of the band, and ends at dusk and near the equator if it can. It needn't be the shortest.
 - When all routes end, the maps and the route are still saved, up to the last step that has one.
+- The caution about pixels is the last one printed, and is also above the verdict in maps.svg. A city with a speed of 0, or with nowhere to stand on day 0, doesn't get it.
 - A run replaces the two files in its folder.
 - The exit code is 0 for either verdict, 2 for bad input, and 3 if a file can't be saved.
 - Input is refused if it needs over 4 billion steps, or over 10 billion of the planet's days and years together, since the numbers wouldn't hold them.

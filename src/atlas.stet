@@ -185,6 +185,11 @@ fn describe(journey: Journey) -> Text {
     + " with the sun from {journey.band.low}° to {journey.band.high}°."
 }
 
+fn draw_caution(outcome: Outcome) -> Html {
+  caution = report.pixel_caution(outcome) else return ""
+  "<text x='{margin}' y='24' font-size='14'>{caution}</text>"
+}
+
 const style: Html = """
   <style>
   text \{ font-family: Georgia, serif; fill: #f4ead2 }
@@ -219,7 +224,7 @@ pub fn draw(outcome: Outcome, maps: Size) -> Text {
     <clipPath id='flat'><rect width='{View.flat.width}' height='{view.height}'/></clipPath>
     <clipPath id='polar'><circle cx='{radius}' cy='{radius}' r='{radius}'/></clipPath>
     <rect width='100%' height='100%' fill='#0b0e1c'/>
-    <text x='{margin}' y='62' class='verdict'>{report.verdict(outcome)}</text>
+    <text x='{margin}' y='62' class='verdict'>{report.verdict(outcome)}</text>{draw_caution(outcome)}
     <text x='{margin}' y='94' class='detail'>{describe(journey)}</text>
     {draw_legend()}
     {rows}</svg>

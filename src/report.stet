@@ -45,6 +45,16 @@ pub fn itinerary(outcome: Outcome) -> Text? {
   "{which} goes {length} km from {first} to {last}, at up to {number(top_speed, 2)} km/h."
 }
 
+// None unless the twilight left a moving city behind. A move has to end at a pixel's center that's
+// in reach, so it can fall short by as much as a pixel's diagonal.
+pub fn pixel_caution(outcome: Outcome) -> Text? {
+  journey = outcome.journey
+  if outcome.fatal_step() is none | some(0) or journey.speed == 0.0 { return none }
+  share = 2.0.sqrt() * journey.pixel_km() / journey.step_km()
+  percent = number(min((100.0 * share).ceil(), 100.0), 0)
+  "Caution: whole pixels may cost the city up to {percent}% of its speed. Try a larger --width."
+}
+
 // Says when the verdict may come from the size of the steps or the pixels, and not from the planet.
 fn cautions(outcome: Outcome) -> List<Text> {
   journey = outcome.journey
@@ -53,13 +63,7 @@ fn cautions(outcome: Outcome) -> List<Text> {
     lines.push("Caution: the sun can cross the whole band between two steps. Try a shorter --step.")
   }
 
-  is_caught = outcome.fatal_step() is some(step) and step > 0
-  if is_caught and 0.0 < journey.step_km() < 5.0 * journey.pixel_km() {
-    lines.push(
-      "Caution: moves this short lose much of their speed to whole pixels. Try a larger --width."
-    )
-  }
-
+  if pixel_caution(outcome) is some(line) { lines.push(line) }
   lines
 }
 
