@@ -76,3 +76,11 @@ check(
     "All routes end on day 0 (year 1, northern spring): no land is in the chosen twilight.",
     "In each step of 45.47 hours, the city can go 663.9 km. A pixel is 55.6 km tall.",
 )
+
+# The caution's advice works.
+lines = summary("--seas belt.txt --speed 14.6 --width 2880")
+assert lines[0] == "The city survives to day 360 (year 2, northern spring).", lines
+
+# It doesn't save a city that really is too slow.
+lines = summary("--seas belt.txt --speed 13 --width 2880")
+assert lines[0].startswith("All routes end"), lines
