@@ -59,14 +59,30 @@ pub table Refusal     | message: Str {
   start_on_other_side | "--start isn't on that --side on day 0, when it's sunset at 90°E and sunrise at 90°W"
 }
 
+fn Options.planet(self) -> Planet {
+  Planet {
+    tilt: @tilt,
+    day: @day,
+    year: @year,
+    eccentricity: @eccentricity,
+    perihelion: @perihelion,
+  }
+}
+
 // In one step, the sun shouldn't cross more than half of the band, or the city could be out of it
 // for long between steps. And moves of a dozen pixels lose little by being rounded to whole pixels,
 // while longer ones are too straight to follow a coast.
-fn suitable_step(journey: Journey) -> F64 {
-  sun_angle = min(journey.band.width() / 2.0, 10.0).to_radians()
-  for_sun = sun_angle / journey.planet.top_sun_rate()
-  if journey.speed == 0.0 { return for_sun }
-  min(for_sun, 12.0 * journey.pixel_km() / journey.speed / 24.0)
+fn Options.suitable_step(self, grid: Grid) -> F64 {
+  sun_angle = min((@band.1 - @band.0) / 2.0, 10.0).to_radians()
+  for_sun = sun_angle / @planet().top_sun_rate()
+  if @speed == 0.0 { return for_sun }
+  pixel_km = @radius * grid.pixel_angle()
+  min(for_sun, 12.0 * pixel_km / @speed / 24.0)
+}
+
+fn Options.step_count(self, grid: Grid, duration: Positive) -> StepCount {
+  steps = max((duration / (@step else @suitable_step(grid))).ceil(), 1.0)
+  StepCount(steps.to_int(1, u32.max_value()) else fail Refusal.too_many_steps)
 }
 
 fn check_start(journey: Journey) {
@@ -84,19 +100,12 @@ fn check_start(journey: Journey) {
 
 // `drawing` is what the file of seas holds.
 pub fn Options.journey(self, drawing: Str?) -> Journey {
-  planet = Planet {
-    tilt: @tilt,
-    day: @day,
-    year: @year,
-    eccentricity: @eccentricity,
-    perihelion: @perihelion,
-  }
-
+  planet = @planet()
   duration = @duration else @year
   if not planet.can_follow_sun(duration) { fail Refusal.too_many_turns }
 
   grid = Grid(@width)
-  var journey = Journey {
+  journey = Journey {
     planet,
     radius: @radius,
     land: match drawing {
@@ -108,11 +117,9 @@ pub fn Options.journey(self, drawing: Str?) -> Journey {
     speed: @speed,
     start: @start.map(((north, east)) => grid.pixel_at(north.to_radians(), east.to_radians())),
     duration,
-    steps: 1,
+    steps: @step_count(grid, duration),
   }
 
-  steps = max((duration / (@step else suitable_step(journey))).ceil(), 1.0)
-  journey.steps = StepCount(steps.to_int(1, u32.max_value()) else fail Refusal.too_many_steps)
   check_start(journey)
   journey
 }
