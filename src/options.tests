@@ -1,3 +1,4 @@
+import random
 import ./grid { Pixel }
 
 // The sun moves 3° a day, and a pixel is 556 km.
@@ -14,11 +15,37 @@ fn upright() -> Options {
   }
 }
 
+// The share of its speed that the city can lose to whole pixels is √2 over this.
+fn pixels_in_a_move(options: Options, grid: Grid, duration: Positive) -> F64 {
+  step_km = options.speed * 24.0 * duration / F64(options.step_count(grid, duration))
+  step_km / (options.radius * grid.pixel_angle())
+}
+
 test "the step suits the sun, or a fast city" {
   expect Options { ..upright(), duration: 99.0 }.journey(none).steps == 50
   expect Options { ..upright(), duration: 99.0, speed: 0.0 }.journey(none).steps == 50
   fast = Options { ..upright(), speed: 1000.0 }.journey(none)
   expect 11.9 < fast.step_km() / fast.pixel_km() <= 12.0
+}
+
+test "four times the width at least doubles the pixels in a move, in steps no longer" (seed: Int) {
+  var rng = random.new(seed)
+  options = Options {
+    ..upright(),
+    tilt: 180.0 * rng.float(),
+    day: 1e4.pow(rng.float()),
+    eccentricity: 0.8 * rng.float(),
+    radius: 100.0 * 1e3.pow(rng.float()),
+    speed: 0.1 * 1e4.pow(rng.float()),
+    band: (-1.0 - 30.0 * rng.float(), 0.0),
+  }
+
+  duration = 0.1 * 1e4.pow(rng.float())
+  coarse = Grid(each(720, 2 * rng.between(361, 8190), 16_382))
+  fine = Grid(4 * coarse.width)
+  expect pixels_in_a_move(options, fine, duration)
+    >= 2.0 * pixels_in_a_move(options, coarse, duration)
+  expect options.step_count(fine, duration) >= options.step_count(coarse, duration)
 }
 
 test "a step that's given is shortened to divide the duration" {
