@@ -8,6 +8,7 @@
 5. If I'm told that all routes end on a date, no route on that map, with those time steps, lasts until then.
 6. Every pixel is exactly one of day, twilight and night.
 7. I'm never told that the twilight left my moving city behind without being told how much speed the pixels may have cost it.
+8. A finer map brings my city closer to its true speed. Without `--step`, from width 720 up, four times the width at least halves the share that the pixels may cost (before its cap of 100%), and doesn't lengthen the steps.
 
 ## Other rules
 - Dawn counts as twilight unless `--side dusk` is given, which keeps the city where the sun isn't rising.
@@ -15,7 +16,7 @@
 - A pixel's light is that of its center, with no refraction. Both ends of the band are twilight.
 - A pixel with any drawn sea in it is sea. A move can't touch even the corner of one.
 - `--start` goes to the center of its pixel, and is refused if the city can't stand there on day 0.
-- Time steps are equal, and divide the duration. Without `--step`, the sun moves at most half of the band or 10° in one, whichever is less, and the city at most 12 pixels' height.
+- Time steps are equal, and divide the duration. Without `--step`, the sun moves at most half of the band or 10° in one, whichever is less, and the city at most 12 pixels' height. Above width 720, that 12 is multiplied by √(width / 720).
 - Of the routes that last longest, the one shown favors short moves and the middle of the band, and ends at dusk and near the equator if it can. It needn't be the shortest.
 - When all routes end, the maps and the route are still saved, up to the last step that has one.
 - The caution about pixels is the last one printed, and is also above the verdict in maps.svg. A city with a speed of 0, or with nowhere to stand on day 0, doesn't get it.

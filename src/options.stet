@@ -71,13 +71,15 @@ fn Options.planet(self) -> Planet {
 
 // In one step, the sun shouldn't cross more than half of the band, or the city could be out of it
 // for long between steps. And moves of a dozen pixels lose little by being rounded to whole pixels,
-// while longer ones are too straight to follow a coast.
+// while longer ones are too straight to follow a coast. Past a width of 720, the finer pixels serve
+// both ends: at four times the width, a move has twice the pixels and half the length.
 fn Options.suitable_step(self, grid: Grid) -> F64 {
   sun_angle = min((@band.1 - @band.0) / 2.0, 10.0).to_radians()
   for_sun = sun_angle / @planet().top_sun_rate()
   if @speed == 0.0 { return for_sun }
   pixel_km = @radius * grid.pixel_angle()
-  min(for_sun, 12.0 * pixel_km / @speed / 24.0)
+  move_pixels = 12.0 * max(F64(grid.width) / 720.0, 1.0).sqrt()
+  min(for_sun, move_pixels * pixel_km / @speed / 24.0)
 }
 
 fn Options.step_count(self, grid: Grid, duration: Positive) -> StepCount {
