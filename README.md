@@ -24,7 +24,15 @@ Here is a planet with drawn seas, and then a city that needs dusk, has a set sta
 To draw seas, write lines of equal length, with `#` for land and `.` or `~` for sea. The drawing is stretched from pole to pole, and from 180°W to 180°E. Without one, `--seed` and `--sea-percent` invent the seas.
 
 ## How exact it is
-The city moves between the centers of pixels, along great circles that touch no sea. So the verdict is for that map and those time steps. Rounding moves down to whole pixels costs some speed, most of all for a slow city under a fast sun, and the summary cautions you when it may matter. A larger `--width` settles a close call.
+The city moves between the centers of pixels, along great circles that touch no sea. So the verdict is for that map and those time steps.
+
+**"The city survives"** comes with a route that never exceeds the city's speed. But the sun's height is checked only at each step, so the city may stray from the band in between. And an invented sea that's narrower than a pixel can be missed.
+
+**"All routes end"** may come too soon, or be said of a city that could really last. A move has to end at a pixel's center, which can cost a share of the city's speed: up to √2 times a pixel's height, over the distance that the city can go in one step. Whenever a moving city's routes end after day 0, a caution in the summary and on the maps gives that share. Without `--step`, it's 12% or more at widths up to 720, and much more for a slow city under a fast sun. It counts only the speed that's lost on open land. A city can also be stopped by a neck of land or a band that's narrower than a pixel, or by a coast that bends within one move.
+
+**To settle a close call,** leave out `--step` and try four times the width: 2880, and then 11520. From 720 up, each such try at least halves the share (though the caution shows 100% at most), and never lengthens the steps. A small rise in width can go either way, and the same verdict at two widths confirms nothing while the city's lead is less than the share. Where twilight moves at 13.9 km/h, a city of 14.6 km/h is left behind at width 720 and survives at 2880. One of 14.2 km/h is left behind at both, and survives at 11520.
+
+There's also a quicker check. Raise `--speed` until, less the share in its caution, it's still above your city's. If all routes still end, lost speed isn't what ends them.
 
 On four cores the default takes about a second. `--width 4320` takes about a minute, and a year of 24-hour days at 900 km/h about 20 seconds. A very fast city or sun needs many steps, and takes longer in proportion.
 
@@ -32,6 +40,7 @@ On four cores the default takes about a second. `--width 4320` takes about a min
 **Proved**
 - Each height of the sun is exactly one of day (above the band), twilight (in it) and night (below it).
 - No route outlasts the search: if any route keeps the rules until some step, the search gets that far too. This takes as given which pixels are land in the chosen twilight, the test for water along a move, and the table of which pixels are one move apart. Those three are only tested.
+- When a moving city's routes end after day 0, the summary ends with the caution about pixels. The share that it gives, and its copy on the maps, are only tested.
 - The columns between two pixels are counted the shorter way around, even across the map's edge.
 
 **Checked on every run,** before anything is saved: each stop of the route is on land and in the chosen twilight, and each move is within the city's speed and touches no sea.
@@ -39,5 +48,6 @@ On four cores the default takes about a second. `--width 4320` takes about a min
 **Only tested**
 - The sun's position, against Earth's almanac and a separate program.
 - Distances, and the search as a whole, against trying every move on 400 small planets.
+- That a city on the equator survives if it outruns the twilight by more than the caution's share, and that four times the width at least halves that share.
 - Water along a move, against walking the arc in small steps.
-- Reading the options and the drawing, that the route begins at `--start`, and all that's printed or saved. test/routes.py checks every stop and move in route.csv, and that each pixel of a saved map is painted once, as what it is.
+- Reading the options and the drawing, that the route begins at `--start`, and all else that's printed or saved. test/routes.py checks every stop and move in route.csv, and that each pixel of a saved map is painted once, as what it is.
