@@ -1,59 +1,9 @@
 #!/usr/bin/env python3
-"""Runs the built program on full-sized maps, and checks each saved route and map against the spec.
-
-The sun's height comes from the textbook's declination and hour angle, and shares no code with the
-program's vectors.
-"""
-import csv
-import os
-import subprocess
-from functools import cache
-from math import asin, atan, atan2, cos, degrees, dist, hypot, pi, radians, sin, sqrt, tan, tau
+"""Runs the built program on full-sized maps, and checks each saved route and map against the spec."""
+from math import pi, radians
 from xml.etree import ElementTree
 
-SEAS = [
-    "########################",
-    "###...#########..#######",
-    "##.....###.####...######",
-    "###...####..#########..#",
-    "##########...###########",
-    "#..#########..####..####",
-    "#...####.####.###....###",
-    "########..########..####",
-    "####...######..#########",
-    "........................",
-]
-YEAR, RADIUS, LOW, HIGH = 300, 5000, -14, -1
-
-
-@cache
-def sun_among_stars(e, tilt, perihelion, day):
-    at_equinox = 2 * atan(sqrt((1 - e) / (1 + e)) * tan(-perihelion / 2))
-    mean = (at_equinox - e * sin(at_equinox) + tau * day / YEAR) % tau
-    anomaly = pi
-    for _ in range(30):
-        anomaly -= (anomaly - e * sin(anomaly) - mean) / (1 - e * cos(anomaly))
-    ecliptic = atan2(sqrt(1 - e * e) * sin(anomaly), cos(anomaly) - e) + perihelion
-    declination = asin(sin(tilt) * sin(ecliptic))
-    ascension = atan2(cos(tilt) * sin(ecliptic), cos(ecliptic))
-    return declination, ascension
-
-
-def sun_height(planet, day, latitude, longitude):
-    orbit = planet["eccentricity"], radians(planet["tilt"]), radians(planet["perihelion"])
-    declination, ascension = sun_among_stars(*orbit, day)
-    hour = tau * day * (1 / planet["day"] + 1 / YEAR) + longitude - ascension
-    return degrees(asin(sin(latitude) * sin(declination) + cos(latitude) * cos(declination) * cos(hour)))
-
-
-def vector(latitude, longitude):
-    return cos(latitude) * cos(longitude), cos(latitude) * sin(longitude), sin(latitude)
-
-
-def is_land(x, y, z):
-    row = int((0.5 - atan2(z, hypot(x, y)) / pi) * len(SEAS))
-    column = int((0.5 + atan2(y, x) / tau) * len(SEAS[0])) % len(SEAS[0])
-    return SEAS[row][column] == "#"
+from model import HIGH, LOW, YEAR, along, center, is_land, km_between, pixel_at, run, side, sun_height
 
 
 def pixels_inside(path, width):
@@ -82,47 +32,62 @@ def check_last_map(options, day):
             for row, column in pixels_inside(area.get("d"), width):
                 assert (row, column) not in painted
                 painted.add((row, column))
-                place = pi / 2 - (row + 0.5) * tau / width, (column + 0.5) * tau / width - pi
-                assert low - 1e-5 <= sun_height(options, day, *place) <= high + 1e-5, (row, column)
-                assert is_land(*vector(*place)) == (ground == "land"), (row, column)
+                place = center((row, column), width)
+                assert low - 1e-5 <= sun_height(options, day, place) <= high + 1e-5, (row, column)
+                assert is_land(place) == (ground == "land"), (row, column)
     assert len(painted) == width * width // 2
+
+
+def check_stop(options, stop):
+    # The allowances are for the saved decimal places: six for the day, and three for the height.
+    height = sun_height(options, stop.day, stop.place)
+    assert LOW - 1e-5 <= height <= HIGH + 1e-5, stop
+    assert abs(stop.sun_height - height) < 6e-4, stop
+    assert is_land(stop.place), stop
+    assert stop.side == side(options, stop.day, stop.place) == options.get("side", stop.side), stop
+
+
+def check_move(options, step_days, before, stop):
+    km = km_between(before.place, stop.place)
+    assert km <= options["speed"] * 24 * (stop.day - before.day + 1e-6), stop
+    assert abs(stop.speed - km / (24 * step_days)) < 6e-4, stop
+    for part in range(1, 50):
+        assert is_land(along(before.place, stop.place, part / 50)), stop
 
 
 def check(verdict, **options):
     """Returns how many times the route crosses the map's edge."""
-    command = [os.environ["PROGRAM"], "--seas=seas.txt", "--out=maps", "--band", str(LOW), str(HIGH)]
-    command += [f"--{name}={value}" for name, value in dict(options, year=YEAR, radius=RADIUS).items()]
-    summary = subprocess.run(command, check=True, capture_output=True, encoding="utf-8").stdout
-    assert summary.startswith(verdict), summary
+    summary, route = run(options)
+    assert summary[0].startswith(verdict), summary
+    assert len(route) > 20, summary
 
-    with open("maps/route.csv") as file:
-        stops = list(csv.DictReader(file))
-    assert len(stops) > 20, summary
-    before, crossings = None, 0
-    for stop in stops:
-        day = float(stop["day"])
-        latitude, longitude = radians(float(stop["latitude"])), radians(float(stop["longitude"]))
-        here = vector(latitude, longitude)
-        # The allowances are for the six decimal places of the saved day.
-        assert LOW - 1e-5 <= sun_height(options, day, latitude, longitude) <= HIGH + 1e-5, stop
-        assert is_land(*here), stop
-        if before:
-            last_day, last_longitude, there = before
-            km = 2 * RADIUS * asin(dist(here, there) / 2)
-            assert km <= options["speed"] * 24 * (day - last_day + 1e-6), stop
-            for part in range(1, 50):
-                assert is_land(*(a + (b - a) * part / 50 for a, b in zip(there, here))), stop
-            crossings += abs(longitude - last_longitude) > pi
-        before = day, longitude, here
+    if "start" in options:
+        width = options.get("width", 720)
+        assert pixel_at(route[0].place, width) == pixel_at(map(radians, options["start"]), width), route[0]
 
-    assert (day == YEAR) == summary.startswith("The city survives"), summary
-    check_last_map(options, day)
-    return crossings
+    step_days = YEAR / round(YEAR / route[1].day)
+    for step, stop in enumerate(route):
+        assert abs(stop.day - step * step_days) < 1e-6, stop
+        check_stop(options, stop)
+
+    moves = list(zip(route, route[1:]))
+    for before, stop in moves:
+        check_move(options, step_days, before, stop)
+
+    assert (route[-1].day == YEAR) == (verdict == "The city survives"), summary
+    date = route[-1].day if route[-1].day == YEAR else len(route) * step_days
+    assert f" day {round(date, 2):g} (" in summary[0], summary
+
+    check_last_map(options, route[-1].day)
+    return sum(abs(stop.place[1] - before.place[1]) > pi for before, stop in moves)
 
 
-with open("seas.txt", "w") as file:
-    file.write("\n".join(SEAS))
+OVAL = dict(tilt=25, day=90, eccentricity=0.3, perihelion=70)
+TIPPED_OVER = dict(tilt=155, day=110, eccentricity=0.2, perihelion=300)
 
-assert check("The city survives", tilt=25, day=90, eccentricity=0.3, perihelion=70, speed=22) > 0
+assert check("The city survives", **OVAL, speed=22) > 0
 check("The city survives", tilt=70, day=200, eccentricity=0.1, perihelion=200, speed=25, width=1440)
-check("All routes end", tilt=25, day=90, eccentricity=0.3, perihelion=70, speed=3)
+check("All routes end", **OVAL, speed=3)
+check("The city survives", **OVAL, speed=22, side="dusk", start=(10.2, 96.3))
+check("The city survives", **TIPPED_OVER, speed=22, side="dawn", start=(-33.1, -98.9))
+check("All routes end", **TIPPED_OVER, speed=7, side="dusk")
