@@ -1,0 +1,201 @@
+#!/usr/bin/env python3
+"""Reads every map in maps.svg as the writer would, and checks that it shows the answer.
+
+Colors are looked up in the legend, and a view is known by its label.
+"""
+import re
+from collections import defaultdict
+from functools import cache
+from math import cos, degrees, dist, sin
+from xml.etree import ElementTree
+
+from model import HIGH, LOW, along, center, is_land, run, side, sun_height
+
+# At this width, the coasts of the model's seas lie along the edges of pixels.
+WIDTH = 120
+PIXELS = [(row, column) for row in range(WIDTH // 2) for column in range(WIDTH)]
+PAINTS = ["day land", "day sea", "twilight land", "twilight sea", "night land", "night sea", "gold"]
+LEGEND = ["Day", "at sea", "Twilight", "at sea", "Night", "at sea", "Twilight that the city could have reached"]
+SIZES = {"flat": (720, 360), "North": (360, 360), "South": (360, 360)}
+
+
+def project(view, place):
+    """Two units to a degree. Each pole is seen from above, with 90°E to its right."""
+    latitude, longitude = place
+    if view == "flat":
+        return 360 + 2 * degrees(longitude), 180 - 2 * degrees(latitude)
+    sign = 1 if view == "North" else -1
+    radius = 2 * (90 - sign * degrees(latitude))
+    return 180 + radius * sin(longitude), 180 + sign * radius * cos(longitude)
+
+
+def is_visible(view, point):
+    return 0 <= point[0] <= 720 if view == "flat" else dist(point, (180, 180)) <= 180
+
+
+def position(element):
+    return tuple(map(float, re.fullmatch(r"translate\((\S+) (\S+)\)", element.get("transform")).groups()))
+
+
+def segments(path):
+    for piece in path.get("d").split("M")[1:]:
+        numbers = [float(number) for number in re.split("[ L]", piece.removesuffix("Z"))]
+        points = list(zip(numbers[::2], numbers[1::2]))
+        yield from zip(points, points[1:] + points[: piece.endswith("Z")])
+
+
+def filled_pixels(view, path):
+    """The pixels that show in this view, and whose centers the path fills by the even-odd rule."""
+    edges_at = defaultdict(list)
+    for start, end in segments(path):
+        for y in range(int(min(start[1], end[1])), int(max(start[1], end[1])) + 1):
+            edges_at[y].append((start, end))
+
+    def is_filled(x, y):
+        crossings = (
+            (y0 > y) != (y1 > y) and x < x0 + (x1 - x0) * (y - y0) / (y1 - y0)
+            for (x0, y0), (x1, y1) in edges_at[int(y)]
+        )
+        return sum(crossings) % 2 == 1
+
+    return {pixel for pixel, point in visible_pixels(view).items() if is_filled(*point)}
+
+
+@cache
+def visible_pixels(view):
+    points = {pixel: project(view, center(pixel, WIDTH)) for pixel in PIXELS}
+    return {pixel: point for pixel, point in points.items() if is_visible(view, point)}
+
+
+def check_paint(view, drawing, legend, paints):
+    """Later areas cover earlier ones, so this checks the color that ends up on top."""
+    seen = {}
+    for area in drawing.findall("{*}g/{*}path[@fill]"):
+        seen.update(dict.fromkeys(filled_pixels(view, area), legend[area.get("fill")]))
+    for pixel in visible_pixels(view):
+        assert seen.get(pixel) in paints[pixel], (view, pixel, seen.get(pixel), paints[pixel])
+
+
+def distance_to(point, segment):
+    point, start, end = (complex(*each) for each in (point, *segment))
+    share = 0 if start == end else min(max(((point - start) / (end - start)).real, 0), 1)
+    return abs(start + (end - start) * share - point)
+
+
+def check_leg(view, path, stops):
+    """The line and the true arcs each stay within half of the line's width of the other."""
+    arcs = []
+    for before, stop in zip(stops, stops[1:]):
+        points = [project(view, along(before.place, stop.place, part / 20)) for part in range(21)]
+        for start, end in zip(points, points[1:]):
+            arcs += [(start, start), (end, end)] if abs(start[0] - end[0]) > 360 else [(start, end)]
+
+    line = list(segments(path))
+    for these, those in [(arcs, line), (line, arcs)]:
+        for start, end in these:
+            for point in [start, end, ((start[0] + end[0]) / 2, (start[1] + end[1]) / 2)]:
+                if is_visible(view, point):
+                    assert any(distance_to(point, other) < 1.1 for other in those), (view, point)
+
+
+def check_markers(view, drawing, markers):
+    points = {label: project(view, stop.place) for label, stop in markers.items()}
+    cities = drawing.findall("{*}g[@class='city']")
+    assert [city.findtext("{*}text") for city in cities] == [
+        label for label, point in points.items() if is_visible(view, point)
+    ], view
+    for city in cities:
+        assert dist(position(city), points[city.findtext("{*}text")]) < 0.01, view
+
+
+def check_row(row, legend, paints, legs, markers):
+    drawings = {drawing.findtext("{*}text", "flat"): drawing for drawing in row.findall("{*}g")}
+    assert list(drawings) == list(SIZES), list(drawings)
+    for view, drawing in drawings.items():
+        assert drawing[0].get("clip-path") == ("url(#flat)" if view == "flat" else "url(#polar)")
+        check_paint(view, drawing, legend, paints)
+        for path, stops in zip(drawing.findall("{*}g/{*}path[@class='leg']"), legs, strict=True):
+            check_leg(view, path, stops)
+        check_markers(view, drawing, markers)
+
+
+def check_layout(page, rows):
+    """No map covers another, or is off the page."""
+    bottom = 0
+    for row in rows:
+        left, top = position(row)
+        assert top >= bottom
+        right = 0
+        for drawing, (width, height) in zip(row.findall("{*}g"), SIZES.values()):
+            x, y = position(drawing)
+            assert left + x >= right
+            right, bottom = left + x + width, top + y + height
+        assert right <= float(page.get("width")) and bottom <= float(page.get("height"))
+
+
+def ground(pixel):
+    return "land" if is_land(center(pixel, WIDTH)) else "sea"
+
+
+def paints_on(options, day):
+    paints = {}
+    for pixel in PIXELS:
+        height = sun_height(options, day, center(pixel, WIDTH))
+        paint = f"{'day' if height > HIGH else 'night' if height < LOW else 'twilight'} {ground(pixel)}"
+        paints[pixel] = [paint, "gold"] if paint == "twilight land" else [paint]
+    return paints
+
+
+def place_name(place):
+    north, east = (round(degrees(angle), 2) for angle in place)
+    return f"{abs(north):g}°{'NS'[north < 0]} {abs(east):g}°{'EW'[east < 0]}"
+
+
+def check_caption(options, row, label, stop):
+    assert row[0].text.startswith(f"{label}. On day {stop.day:g} ("), row[0].text
+    height = round(sun_height(options, stop.day, stop.place), 1)
+    heading = {"dusk": "sinking", "dawn": "rising"}[side(options, stop.day, stop.place)]
+    caption = row[0][0].text
+    assert caption.startswith(f"The city is at {place_name(stop.place)}, with the sun at {height:g}° and {heading}."), caption
+
+
+def check(verdict, **options):
+    options.update(width=WIDTH, step=1.5)
+    summary, route = run(options)
+    assert summary[0].startswith(verdict), summary
+
+    page = ElementTree.parse("maps/maps.svg").getroot()
+    assert page.findtext("{*}text[@class='verdict']") == summary[0]
+    keys = [(key.get("fill"), label.text) for key, label in zip(page, page[1:]) if key.get("stroke")]
+    assert [label for _, label in keys] == LEGEND, keys
+    legend = {color: paint for (color, _), paint in zip(keys, PAINTS)}
+
+    overview, *dates = page.findall("{*}g")
+    check_layout(page, [overview, *dates])
+    maps, last = options["maps"], len(route) - 1
+    steps = [last] if maps == 1 else [index * last // (maps - 1) for index in range(maps)]
+    legs = [route[since : step + 1] for since, step in zip([0] + steps, steps)]
+    markers = {str(index + 1): route[step] for index, step in enumerate(steps)}
+
+    assert (overview[0].text, overview[0][0].text) == ("The whole route", summary[1])
+    check_row(overview, legend, {pixel: [f"night {ground(pixel)}"] for pixel in PIXELS}, legs, markers)
+    for row, leg, (label, stop) in zip(dates, legs, markers.items(), strict=True):
+        check_caption(options, row, label, stop)
+        check_row(row, legend, paints_on(options, stop.day), [leg], {label: stop})
+    return route
+
+
+OVAL = dict(tilt=25, day=90, eccentricity=0.3, perihelion=70)
+TIPPED_OVER = dict(tilt=155, day=110, eccentricity=0.2, perihelion=300)
+
+routes = [
+    check("The city survives", **OVAL, speed=22, duration=75, maps=4, side="dusk", start=(10.2, 96.3)),
+    check("The city survives", **TIPPED_OVER, speed=20, duration=45, maps=3, side="dawn", start=(-33.1, -98.9)),
+    check("All routes end", **OVAL, speed=6, duration=150, maps=3),
+    check("The city survives", **TIPPED_OVER, speed=14, duration=15, maps=1),
+]
+
+# Between them, the routes give each view something to show, and cross the flat map's edge.
+moves = [(before.place, stop.place) for route in routes for before, stop in zip(route, route[1:])]
+assert any(start[0] * end[0] < 0 for start, end in moves)
+assert any(abs(degrees(start[1] - end[1])) > 180 for start, end in moves)
