@@ -111,3 +111,65 @@ def pixel_at(place, width):
 def center(pixel, width):
     row, column = pixel
     return pi / 2 - (row + 0.5) * tau / width, (column + 0.5) * tau / width - pi
+
+
+def borders_crossed(start, end):
+    """The shares of the way at which an arc may pass from one cell of the drawing to another."""
+    (x0, y0, z0), (x1, y1, z1) = vector(start), vector(end)
+    for column in range(len(SEAS[0]) // 2):
+        longitude = tau * column / len(SEAS[0])
+        before, after = (y * cos(longitude) - x * sin(longitude) for x, y in [(x0, y0), (x1, y1)])
+        if before * after < 0:
+            yield before / (before - after)
+
+    if z0 * z1 < 0:
+        yield z0 / (z0 - z1)
+
+    # The chord meets a parallel's cone where z² = sin²(latitude) × its distance from the center².
+    chord = dist((x0, y0, z0), (x1, y1, z1)) ** 2
+    for row in range(1, len(SEAS) // 2):
+        k = cos(pi * row / len(SEAS)) ** 2
+        a, b, c = (z1 - z0) ** 2 - k * chord, 2 * z0 * (z1 - z0) + k * chord, z0**2 - k
+        if a != 0 and b * b >= 4 * a * c:
+            roots = [(-b + sign * sqrt(b * b - 4 * a * c)) / (2 * a) for sign in (-1, 1)]
+            yield from (share for share in roots if 0 < share < 1)
+
+
+def is_dry(start, end):
+    """For two places on land. Touching even the corner of a sea isn't dry."""
+    crossings = [along(start, end, share) for share in borders_crossed(start, end)]
+    nudges = [(north, east) for north in (-1e-9, 1e-9) for east in (-1e-9, 1e-9)]
+    return all(
+        is_land((latitude + north, longitude + east)) for latitude, longitude in crossings for north, east in nudges
+    )
+
+
+def can_stand(options, day, place):
+    if not is_land(place) or not LOW <= sun_height(options, day, place) <= HIGH:
+        return False
+    return "side" not in options or side(options, day, place) == options["side"]
+
+
+def reachable(options):
+    """The pixels that the city could be in at each step, until there are none. It tries every move."""
+    width, step_days = options["width"], options["step"]
+    centers = {(row, column): center((row, column), width) for row in range(width // 2) for column in range(width)}
+    step_km = options["speed"] * 24 * step_days
+    most_rows = step_km / (RADIUS * tau / width)
+
+    def can_move(start, end):
+        if abs(start[0] - end[0]) > most_rows:
+            return False
+        return km_between(centers[start], centers[end]) <= step_km and is_dry(centers[start], centers[end])
+
+    history = []
+    for step in range(round(options["duration"] / step_days) + 1):
+        pixels = {pixel for pixel, place in centers.items() if can_stand(options, step * step_days, place)}
+        if history:
+            pixels = {end for end in pixels if end in history[-1] or any(can_move(start, end) for start in history[-1])}
+        elif "start" in options:
+            pixels &= {pixel_at(map(radians, options["start"]), width)}
+        if not pixels:
+            break
+        history.append(pixels)
+    return history

@@ -6,10 +6,10 @@ Colors are looked up in the legend, and a view is known by its label.
 import re
 from collections import defaultdict
 from functools import cache
-from math import cos, degrees, dist, sin
+from math import cos, degrees, dist, pi, sin, tau
 from xml.etree import ElementTree
 
-from model import HIGH, LOW, along, center, is_land, run, side, sun_height
+from model import HIGH, LOW, RADIUS, along, center, is_land, reachable, run, side, sun_height
 
 # At this width, the coasts of the model's seas lie along the edges of pixels.
 WIDTH = 120
@@ -73,7 +73,7 @@ def check_paint(view, drawing, legend, paints):
     for area in drawing.findall("{*}g/{*}path[@fill]"):
         seen.update(dict.fromkeys(filled_pixels(view, area), legend[area.get("fill")]))
     for pixel in visible_pixels(view):
-        assert seen.get(pixel) in paints[pixel], (view, pixel, seen.get(pixel), paints[pixel])
+        assert seen.get(pixel) == paints[pixel], (view, pixel, seen.get(pixel), paints[pixel])
 
 
 def distance_to(point, segment):
@@ -137,12 +137,12 @@ def ground(pixel):
     return "land" if is_land(center(pixel, WIDTH)) else "sea"
 
 
-def paints_on(options, day):
+def paints_on(options, day, gold):
     paints = {}
     for pixel in PIXELS:
         height = sun_height(options, day, center(pixel, WIDTH))
-        paint = f"{'day' if height > HIGH else 'night' if height < LOW else 'twilight'} {ground(pixel)}"
-        paints[pixel] = [paint, "gold"] if paint == "twilight land" else [paint]
+        light = "day" if height > HIGH else "night" if height < LOW else "twilight"
+        paints[pixel] = "gold" if pixel in gold else f"{light} {ground(pixel)}"
     return paints
 
 
@@ -151,18 +151,27 @@ def place_name(place):
     return f"{abs(north):g}°{'NS'[north < 0]} {abs(east):g}°{'EW'[east < 0]}"
 
 
-def check_caption(options, row, label, stop):
+def square_km(pixel):
+    top, bottom = (cos(pi * row / (WIDTH // 2)) for row in (pixel[0], pixel[0] + 1))
+    return RADIUS**2 * (top - bottom) * tau / WIDTH
+
+
+def check_caption(options, row, label, stop, gold):
     assert row[0].text.startswith(f"{label}. On day {stop.day:g} ("), row[0].text
     height = round(sun_height(options, stop.day, stop.place), 1)
     heading = {"dusk": "sinking", "dawn": "rising"}[side(options, stop.day, stop.place)]
-    caption = row[0][0].text
-    assert caption.startswith(f"The city is at {place_name(stop.place)}, with the sun at {height:g}° and {heading}."), caption
+    assert row[0][0].text == (
+        f"The city is at {place_name(stop.place)}, with the sun at {height:g}° and {heading}."
+        f" It could be anywhere in {sum(map(square_km, gold)):,.0f} km²."
+    ), row[0][0].text
 
 
 def check(verdict, **options):
     options.update(width=WIDTH, step=1.5)
     summary, route = run(options)
     assert summary[0].startswith(verdict), summary
+    gold = reachable(options)
+    assert len(route) == len(gold), (summary, len(gold))
 
     page = ElementTree.parse("maps/maps.svg").getroot()
     assert page.findtext("{*}text[@class='verdict']") == summary[0]
@@ -178,10 +187,10 @@ def check(verdict, **options):
     markers = {str(index + 1): route[step] for index, step in enumerate(steps)}
 
     assert (overview[0].text, overview[0][0].text) == ("The whole route", summary[1])
-    check_row(overview, legend, {pixel: [f"night {ground(pixel)}"] for pixel in PIXELS}, legs, markers)
-    for row, leg, (label, stop) in zip(dates, legs, markers.items(), strict=True):
-        check_caption(options, row, label, stop)
-        check_row(row, legend, paints_on(options, stop.day), [leg], {label: stop})
+    check_row(overview, legend, {pixel: f"night {ground(pixel)}" for pixel in PIXELS}, legs, markers)
+    for row, step, leg, (label, stop) in zip(dates, steps, legs, markers.items(), strict=True):
+        check_caption(options, row, label, stop, gold[step])
+        check_row(row, legend, paints_on(options, stop.day, gold[step]), [leg], {label: stop})
     return route
 
 
