@@ -18,22 +18,57 @@ pub fn direction(latitude: F64, longitude: F64) -> Direction {
 pub fn latitude_of(point: Direction) -> F64 { point.z.atan2(point.x.hypot(point.y)) }
 pub fn longitude_of(point: Direction) -> F64 { point.y.atan2(point.x) }
 
-data Bearing { sin: F64, cos: F64 }
+type Fraction = F64 where 0.0 <= it <= 1.0
 
-fn Bearing.new(angle: F64) -> Bearing { Bearing { sin: angle.sin(), cos: angle.cos() } }
+data Parallel { sin: F64, cos: Fraction }
+data Meridian { sin: F64, cos: F64 }
+
+fn Parallel.new(latitude: F64) -> Parallel { Parallel { sin: latitude.sin(), cos: latitude.cos() } }
+
+fn Meridian.new(longitude: F64) -> Meridian {
+  Meridian { sin: longitude.sin(), cos: longitude.cos() }
+}
 
 // The sines and cosines are kept because the search needs them for each pixel at each step.
-pub type Grid { pub readonly width: Width, latitudes: List<Bearing>, longitudes: List<Bearing> }
+pub type Grid {
+  pub readonly width: Width,
+  latitudes: List<Parallel>,
+  longitudes: List<Meridian>,
+  haversines: List<Fraction>,  // of each number of columns, up to half of the way around
+}
   claim @latitudes.size == @width / 2 and @longitudes.size == @width
+  claim @haversines.size == @width / 2 + 1 and never_falls(@haversines)
+
+spec fn never_falls(values: [Fraction]) -> Bool {
+  every later in 0..values.size {
+    every earlier in 0..later { values[earlier] <= values[later] }
+  }
+}
 
 pub fn Grid.new(width: Width) -> Grid {
   claim result.width == width
 
   Grid {
     width,
-    latitudes: List.filled_by(width / 2, row => Bearing(row_latitude(width, row))),
-    longitudes: List.filled_by(width, column => Bearing(column_longitude(width, column))),
+    latitudes: List.filled_by(width / 2, row => Parallel(row_latitude(width, row))),
+    longitudes: List.filled_by(width, column => Meridian(column_longitude(width, column))),
+    haversines: column_haversines(width),
   }
+}
+
+// The `max` changes nothing at any width, but the prover can't tell that a sine rises.
+fn column_haversines(width: Width) -> List<Fraction> {
+  claim result.size == width / 2 + 1 and never_falls(result)
+
+  var haversines = List<Fraction>(), highest: Fraction = 0.0
+  for columns in 0..width / 2 + 1 {
+    invariant never_falls(haversines) and every earlier in haversines { earlier <= highest }
+
+    highest = max(highest, haversine(F64(columns) * (tau / F64(width))))
+    haversines.push(highest)
+  }
+
+  haversines
 }
 
 fn row_latitude(width: Width, row: Int) -> F64 { pi / 2.0 - (F64(row) + 0.5) * tau / F64(width) }
@@ -87,18 +122,63 @@ pub fn Grid.columns_east(self, from: u16, to: u16) -> Int {
   if 2 * east > @width { east - @width } else if 2 * east < -@width { east + @width } else { east }
 }
 
-// The great-circle angle between two pixels in these rows, by the haversine formula.
-pub fn Grid.arc(self, from_row: Int, to_row: Int, columns_apart: Int) -> F64 {
-  north = @latitude(from_row)
-  south = @latitude(to_row)
-  across = haversine(F64(columns_apart) * @pixel_angle())
-  2.0 * min(haversine(north - south) + north.cos() * south.cos() * across, 1.0).sqrt().asin()
+// It rises from 0 to 1 as the angle goes from 0 to half of the way around.
+pub fn haversine(angle: F64) -> F64 { (angle / 2.0).sin().powi(2) }
+
+// The haversine of the great-circle angle between two pixels in these rows.
+pub fn Grid.separation(self, from_row: Int, to_row: Int, columns_apart: Int) -> F64 {
+  require 0 <= from_row < @height(), 0 <= to_row < @height(), 0 <= columns_apart <= @width / 2
+
+  across = @latitudes[from_row].cos * @latitudes[to_row].cos * @haversines[columns_apart]
+  haversine(@latitude(from_row) - @latitude(to_row)) + across
 }
 
-fn haversine(angle: F64) -> F64 { (angle / 2.0).sin().powi(2) }
-
-pub fn Grid.angle_between(self, from: Pixel, to: Pixel) -> F64 {
+pub fn Grid.separation_between(self, from: Pixel, to: Pixel) -> F64 {
   require @has(from), @has(to)
 
-  @arc(from.row, to.row, @columns_east(from.column, to.column).abs())
+  @separation(from.row, to.row, @columns_east(from.column, to.column).abs())
+}
+
+// Even with rounding, a pixel that's fewer columns away in the same row is no farther off.
+pub proof fn fewer_columns_is_no_farther(
+  grid: Grid,
+  from_row: Int,
+  to_row: Int,
+  fewer: Int,
+  more: Int,
+  limit: F64,
+) {
+  require 0 <= from_row < grid.height(), 0 <= to_row < grid.height()
+  require 0 <= fewer <= more <= grid.width / 2
+
+  claim if grid.separation(from_row, to_row, more) <= limit {
+    grid.separation(from_row, to_row, fewer) <= limit
+  }
+
+  weight = grid.latitudes[from_row].cos * grid.latitudes[to_row].cos
+  prove 0.0 <= weight <= 1.0
+  prove grid.haversines[fewer] <= grid.haversines[more]
+  product_keeps_order(weight, grid.haversines[fewer], grid.haversines[more])
+  sum_keeps_order(
+    haversine(grid.latitude(from_row) - grid.latitude(to_row)),
+    weight * grid.haversines[fewer],
+    weight * grid.haversines[more],
+    limit,
+  )
+}
+
+proof fn product_keeps_order(weight: Fraction, less: Fraction, more: Fraction) {
+  require less <= more
+
+  claim 0.0 <= weight * less <= weight * more <= 1.0
+}
+
+proof fn sum_keeps_order(base: F64, less: Fraction, more: Fraction, limit: F64) {
+  require less <= more
+
+  claim if base + more <= limit { base + less <= limit }
+}
+
+pub fn Grid.angle_between(self, from: Pixel, to: Pixel) -> F64 {
+  2.0 * min(@separation_between(from, to), 1.0).sqrt().asin()
 }

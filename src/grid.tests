@@ -35,3 +35,10 @@ test "pixels are neighbors across the edge and over a pole" {
   over = grid.angle_between(Pixel { row: 0, column: 2 }, Pixel { row: 0, column: 11 })
   expect across.to_degrees().is_near(20.0, 1e-9) and over.to_degrees().is_near(20.0, 1e-9)
 }
+
+test "the table of haversines has their true values, even on the widest map" {
+  grid = Grid(each(4, 6, 720, 65_534))
+  for columns, kept in grid.haversines {
+    expect kept == haversine(F64(columns) * grid.pixel_angle())
+  }
+}

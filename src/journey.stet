@@ -1,7 +1,7 @@
 // The writer's question, and the rules that an answer has to keep.
 import math { pi }
 import ./crossing
-import ./grid { Pixel }
+import ./grid { Pixel, haversine }
 import ./land { Land }
 import ./light { Band, Side, Sky }
 import ./planet { Planet, Positive }
@@ -31,6 +31,13 @@ pub fn Journey.step_hours(self) -> F64 { 24.0 * @time(1) }
 // The farthest that the city can go in one step.
 pub fn Journey.step_km(self) -> F64 { @speed * @step_hours() }
 
+// The same, as a haversine. Moves are judged by those, which are in the same order as distances,
+// and leave out the arcsine that a proof can't follow. Every haversine is below 2.
+pub fn Journey.step_separation(self) -> F64 {
+  angle = @step_km() / @radius
+  if angle < pi { haversine(angle) } else { 2.0 }
+}
+
 pub fn Journey.pixel_km(self) -> F64 { @radius * @land.grid.pixel_angle() }
 
 // In square kilometers.
@@ -46,6 +53,11 @@ pub fn Journey.can_stand(self, sky: Sky, pixel: Pixel) -> Bool {
   sky.light(place, @band) == :twilight and sky.is_on_side(place, @side)
 }
 
+pub fn Journey.is_within_speed(self, from: Pixel, to: Pixel) -> Bool {
+  grid = @land.grid
+  grid.has(from) and grid.has(to) and grid.separation_between(from, to) <= @step_separation()
+}
+
 pub fn Journey.can_move(self, from: Pixel, to: Pixel) -> Bool {
-  @km_between(from, to) <= @step_km() and crossing.is_dry_between(@land, from, to)
+  @is_within_speed(from, to) and crossing.is_dry_between(@land, from, to)
 }

@@ -14,7 +14,7 @@ pub fn Reach.new(journey: Journey) -> Reach {
 }
 
 fn is_in_reach(journey: Journey, from_row: Int, to_row: Int, columns: Int) -> Bool {
-  journey.radius * journey.land.grid.arc(from_row, to_row, columns) <= journey.step_km()
+  journey.land.grid.separation(from_row, to_row, columns) <= journey.step_separation()
 }
 
 fn RowReach.new(journey: Journey, to_row: Int) -> RowReach {
