@@ -1,41 +1,75 @@
 // Which pixels are one move apart. That depends only on their rows and on how many columns are
 // between them, so it's worked out once.
-import ./grid { Grid, Pixel }
+import parallel
+import ./grid { Grid, Pixel, fewer_columns_is_no_farther }
 import ./journey { Journey }
 import ./region { Region, Run }
 
-// For each row that's in reach, from `first_row` on, the most columns that a move from it can span.
-data RowReach { first_row: Int, spans: List<Size> }
+// For each row from `first_row` on, the most columns that a move from it can span.
+data RowReach { first_row: Size, spans: List<Size?> }
 
 pub type Reach { rows: List<RowReach> }
 
+// The table allows every move that's within the city's speed, and no other.
+pub spec fn Reach.is_exact_for(self, journey: Journey) -> Bool {
+  every from: Pixel, to: Pixel {
+    @allows(journey.land.grid, from, to) == journey.is_within_speed(from, to)
+  }
+}
+
 pub fn Reach.new(journey: Journey) -> Reach {
-  Reach { rows: List.filled_by(journey.land.grid.height(), row => RowReach(journey, row)) }
-}
+  claim result.is_exact_for(journey)
 
-fn is_in_reach(journey: Journey, from_row: Int, to_row: Int, columns: Int) -> Bool {
-  journey.land.grid.separation(from_row, to_row, columns) <= journey.step_separation()
-}
-
-fn RowReach.new(journey: Journey, to_row: Int) -> RowReach {
   grid = journey.land.grid
-  var first_row = to_row, spans = List<Size>()
-  while first_row > 0 and is_in_reach(journey, first_row - 1, to_row, 0) { first_row -= 1 }
-  for row in first_row..grid.height() {
-    if not is_in_reach(journey, row, to_row, 0) { break }
-    var span = 0
-    while span < grid.width / 2 and is_in_reach(journey, row, to_row, span + 1) { span += 1 }
-    spans.push(span)
+  limit = journey.step_separation()
+  Reach { rows: parallel.filled_by(grid.height(), row => RowReach(grid, limit, row)) }
+}
+
+spec fn is_widest(grid: Grid, limit: F64, from_row: Int, to_row: Int, span: Size?) -> Bool {
+  every columns in 0..=grid.width / 2 {
+    (grid.separation(from_row, to_row, columns) <= limit)
+      == (span is some(most) and columns <= most)
+  }
+}
+
+fn widest_span(grid: Grid, limit: F64, from_row: Int, to_row: Int) -> Size? {
+  require 0 <= from_row < grid.height(), 0 <= to_row < grid.height()
+
+  claim is_widest(grid, limit, from_row, to_row, result)
+
+  var count = 0
+  while count <= grid.width / 2 and grid.separation(from_row, to_row, count) <= limit {
+    invariant every columns in 0..count { grid.separation(from_row, to_row, columns) <= limit }
+
+    count += 1
   }
 
-  RowReach { first_row, spans }
+  prove every columns in count..=grid.width / 2 {
+    not (grid.separation(from_row, to_row, columns) <= limit)
+  } by {
+    fewer_columns_is_no_farther(grid, from_row, to_row, count, columns, limit)
+  }
+
+  Size.of(count - 1)
 }
 
-// The most columns that a move between these rows can span, or none if they're too far apart.
-pub fn Reach.span(self, from_row: u16, to_row: u16) -> Size? {
-  reach = @rows[to_row]
-  reach.spans.get(from_row - reach.first_row)
+// This tries every row, so it doesn't rely on those in reach being next to each other.
+fn RowReach.new(grid: Grid, limit: F64, to_row: Int) -> RowReach {
+  require 0 <= to_row < grid.height()
+
+  claim every row in 0..grid.height() { is_widest(grid, limit, row, to_row, result.span(row)) }
+
+  spans = List.filled_by(grid.height(), row => widest_span(grid, limit, row, to_row))
+  first_row = spans.find_where(span => span is not none)
+    else return RowReach { first_row: 0, spans: [] }
+  last_row = spans.find_last_where(span => span is not none) else first_row
+  RowReach { first_row, spans: copy spans[first_row..last_row + 1] }
 }
+
+fn RowReach.span(self, from_row: Int) -> Size? { try @spans.get(from_row - @first_row) }
+
+// The most columns that a move between these rows can span, or none if they're too far apart.
+pub fn Reach.span(self, from_row: u16, to_row: u16) -> Size? { @rows[to_row].span(from_row) }
 
 pub spec fn Reach.allows(self, grid: Grid, from: Pixel, to: Pixel) -> Bool {
   grid.has(from)

@@ -48,8 +48,8 @@ fn can_arrive_from(land: Land, source: Source, to: Pixel) -> Bool {
   false
 }
 
-// The speed is judged by the table. That it agrees with `Journey.can_move` is only tested.
-spec fn is_legal_move(journey: Journey, reach: Reach, sky: Sky, from: Pixel, to: Pixel) -> Bool {
+// As `Journey.can_move` and `can_stand`, but with the speed judged by the table.
+spec fn is_listed_move(journey: Journey, reach: Reach, sky: Sky, from: Pixel, to: Pixel) -> Bool {
   reach.allows(journey.land.grid, from, to)
     and is_dry_between(journey.land, from, to)
     and journey.can_stand(sky, to)
@@ -86,7 +86,7 @@ fn advance_row(journey: Journey, reach: Reach, before: Region, sky: Sky, row: u1
   claim every from: Pixel, to: Pixel {
     if to.row == row
         and covers(before.runs, from)
-        and is_legal_move(journey, reach, sky, from, to) {
+        and is_listed_move(journey, reach, sky, from, to) {
       covers(result, to)
     }
   }
@@ -95,7 +95,7 @@ fn advance_row(journey: Journey, reach: Reach, before: Region, sky: Sky, row: u1
   prove every from: Pixel, to: Pixel {
     if to.row == row
         and covers(before.runs, from)
-        and is_legal_move(journey, reach, sky, from, to) {
+        and is_listed_move(journey, reach, sky, from, to) {
       any source in sources { is_open_move(journey.land, source, from, to) }
     }
   }
@@ -106,9 +106,11 @@ fn advance_row(journey: Journey, reach: Reach, before: Region, sky: Sky, row: u1
 
 // Where the city can be under this sky, if it was somewhere in `before` a step ago.
 fn advance(journey: Journey, reach: Reach, before: Region, sky: Sky) -> Region {
+  proved require reach.is_exact_for(journey)
+
   // No shortcut loses a place that the city could move to.
   claim every from: Pixel, to: Pixel {
-    if covers(before.runs, from) and is_legal_move(journey, reach, sky, from, to) {
+    if covers(before.runs, from) and journey.can_move(from, to) and journey.can_stand(sky, to) {
       covers(result.runs, to)
     }
   }
@@ -133,11 +135,12 @@ fn starting_places(journey: Journey) -> Region {
   })
 }
 
-spec fn is_legal_route(journey: Journey, reach: Reach, route: [Pixel]) -> Bool {
+spec fn is_legal_route(journey: Journey, route: [Pixel]) -> Bool {
   0 < route.size <= journey.steps + 1
     and is_legal_start(journey, route[0])
     and every step in 1..route.size {
-      is_legal_move(journey, reach, journey.sky(step), route[step - 1], route[step])
+      journey.can_move(route[step - 1], route[step])
+        and journey.can_stand(journey.sky(step), route[step])
     }
 }
 
@@ -146,14 +149,14 @@ spec fn is_legal_route(journey: Journey, reach: Reach, route: [Pixel]) -> Bool {
 pub fn reachable_places(journey: Journey) -> List<Region> {
   // No route outlasts the search.
   claim every route: List<Pixel> {
-    if is_legal_route(journey, Reach(journey), route) { route.size <= result.size }
+    if is_legal_route(journey, route) { route.size <= result.size }
   }
 
   reach = Reach(journey)
   var history = List<Region>(), places = starting_places(journey)
   while not places.is_empty() {
     invariant every route: List<Pixel> {
-      if is_legal_route(journey, reach, route) and history.size < route.size {
+      if is_legal_route(journey, route) and history.size < route.size {
         covers(places.runs, route[history.size])
       }
     }
