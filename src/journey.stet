@@ -61,3 +61,20 @@ pub fn Journey.is_within_speed(self, from: Pixel, to: Pixel) -> Bool {
 pub fn Journey.can_move(self, from: Pixel, to: Pixel) -> Bool {
   @is_within_speed(from, to) and crossing.is_dry_between(@land, from, to)
 }
+
+pub spec fn Journey.allows_start(self, pixel: Pixel) -> Bool {
+  pixel == (@start else pixel) and @can_stand(@sky(0), pixel)
+}
+
+// All the rules, for a route that has a stop at each step from 0 on. It may end early.
+pub spec fn Journey.allows(self, route: [Pixel]) -> Bool {
+  0 < route.size <= @steps + 1 and @allows_start(route[0]) and every step in 1..route.size {
+    @can_move(route[step - 1], route[step]) and @can_stand(@sky(step), route[step])
+  }
+}
+
+pub spec fn Journey.can_be_at(self, step: Int, pixel: Pixel) -> Bool {
+  any route: List<Pixel> {
+    @allows(route) and route.size == step + 1 and route[step] == pixel
+  }
+}

@@ -87,6 +87,10 @@ pub fn Reach.sources(self, region: Region, to_row: u16) -> List<Source> {
     if @span(run.row, to_row) is some(span) { result.has(Source { run, span }) }
   }
 
+  claim every source in result {
+    region.runs.has(source.run) and @span(source.run.row, to_row) == source.span
+  }
+
   sources = region.runs.filter_map(run => @span(run.row, to_row).map(span => Source { run, span }))
   sources.sorted_by(source => (Int(source.run.row) - to_row).abs())
 }

@@ -56,6 +56,12 @@ pub fn Region.by_rows(grid: Grid, runs_of: pure fn(u16) -> List<Run>) -> Region 
     }
   }
 
+  claim every pixel: Pixel {
+    if covers(result.runs, pixel) {
+      any row in 0..grid.height() { covers(runs_of(u16(row)), pixel) }
+    }
+  }
+
   rows = parallel.filled_by(grid.height(), row => runs_of(u16(row)))
   Region { runs: join_rows(rows) }
 }
@@ -63,6 +69,10 @@ pub fn Region.by_rows(grid: Grid, runs_of: pure fn(u16) -> List<Run>) -> Region 
 fn join_rows(rows: [List<Run>]) -> List<Run> {
   claim every row in rows {
     every run in row { result.has(run) }
+  }
+
+  claim every run in result {
+    any row in rows { row.has(run) }
   }
 
   var runs = List<Run>()

@@ -1,4 +1,6 @@
 // Carries forward the set of places that the city could have reached.
+part proofs/search
+
 import ./crossing { is_dry_between }
 import ./grid { Pixel }
 import ./journey { Journey }
@@ -15,12 +17,12 @@ spec fn is_open_move(land: Land, source: Source, from: Pixel, to: Pixel) -> Bool
     and is_dry_between(land, from, to)
 }
 
+spec fn has_open_move(land: Land, source: Source, to: Pixel) -> Bool {
+  any from: Pixel { is_open_move(land, source, from, to) }
+}
+
 fn can_arrive(land: Land, sources: [Source], to: Pixel) -> Bool {
-  claim every source in sources {
-    every from: Pixel {
-      if is_open_move(land, source, from, to) { result }
-    }
-  }
+  claim result == any source in sources { has_open_move(land, source, to) }
 
   // Short moves are the cheapest to follow and the likeliest to be dry, so they're tried first.
   var is_any_in_reach = false
@@ -36,9 +38,7 @@ fn can_arrive(land: Land, sources: [Source], to: Pixel) -> Bool {
 }
 
 fn can_arrive_from(land: Land, source: Source, to: Pixel) -> Bool {
-  claim every from: Pixel {
-    if is_open_move(land, source, from, to) { result }
-  }
+  claim result == has_open_move(land, source, to)
 
   for column in source.run.first..=source.run.last {
     from = Pixel { row: source.run.row, column }
@@ -56,22 +56,20 @@ spec fn is_listed_move(journey: Journey, reach: Reach, sky: Sky, from: Pixel, to
 }
 
 spec fn has_way_in(journey: Journey, sources: [Source], sky: Sky, to: Pixel) -> Bool {
-  journey.can_stand(sky, to) and any source in sources {
-    any from: Pixel { is_open_move(journey.land, source, from, to) }
-  }
+  journey.can_stand(sky, to) and any source in sources { has_open_move(journey.land, source, to) }
 }
 
 fn arrivals(journey: Journey, sources: [Source], sky: Sky, row: u16) -> List<Run> {
   claim every to: Pixel {
-    if to.row == row and has_way_in(journey, sources, sky, to) { covers(result, to) }
+    covers(result, to) == (to.row == row and has_way_in(journey, sources, sky, to))
   }
 
   // This is a loop, and not part of the closure below, so that the proof knows each call returned.
   var is_reached = List.filled(journey.land.grid.width, false)
   for column in 0..journey.land.grid.width {
     invariant every done: Pixel {
-      if done.row == row and done.column < column and has_way_in(journey, sources, sky, done) {
-        is_reached[done.column]
+      if done.row == row and done.column < column {
+        is_reached[done.column] == has_way_in(journey, sources, sky, done)
       }
     }
 
@@ -91,6 +89,14 @@ fn advance_row(journey: Journey, reach: Reach, before: Region, sky: Sky, row: u1
     }
   }
 
+  claim every to: Pixel {
+    if covers(result, to) {
+      any from: Pixel {
+        covers(before.runs, from) and is_listed_move(journey, reach, sky, from, to)
+      }
+    }
+  }
+
   sources = reach.sources(before, row)
   prove every from: Pixel, to: Pixel {
     if to.row == row
@@ -104,6 +110,10 @@ fn advance_row(journey: Journey, reach: Reach, before: Region, sky: Sky, row: u1
   arrivals(journey, sources, sky, row)
 }
 
+pub spec fn can_come_from(journey: Journey, before: Region, to: Pixel) -> Bool {
+  any from: Pixel { covers(before.runs, from) and journey.can_move(from, to) }
+}
+
 // Where the city can be under this sky, if it was somewhere in `before` a step ago.
 fn advance(journey: Journey, reach: Reach, before: Region, sky: Sky) -> Region {
   proved require reach.is_exact_for(journey)
@@ -115,19 +125,18 @@ fn advance(journey: Journey, reach: Reach, before: Region, sky: Sky) -> Region {
     }
   }
 
+  // And no place is kept that it couldn't move to.
+  claim every to: Pixel {
+    if covers(result.runs, to) {
+      journey.can_stand(sky, to) and can_come_from(journey, before, to)
+    }
+  }
+
   Region.by_rows(journey.land.grid, row => advance_row(journey, reach, before, sky, row))
 }
 
-spec fn is_legal_start(journey: Journey, pixel: Pixel) -> Bool {
-  pixel == (journey.start else pixel)
-    and journey.land.grid.has(pixel)
-    and journey.can_stand(journey.sky(0), pixel)
-}
-
 fn starting_places(journey: Journey) -> Region {
-  claim every pixel: Pixel {
-    if is_legal_start(journey, pixel) { covers(result.runs, pixel) }
-  }
+  claim every pixel: Pixel { covers(result.runs, pixel) == journey.allows_start(pixel) }
 
   sky = journey.sky(0)
   Region.select(journey.land.grid, pixel => {
@@ -135,13 +144,23 @@ fn starting_places(journey: Journey) -> Region {
   })
 }
 
-spec fn is_legal_route(journey: Journey, route: [Pixel]) -> Bool {
-  0 < route.size <= journey.steps + 1
-    and is_legal_start(journey, route[0])
-    and every step in 1..route.size {
-      journey.can_move(route[step - 1], route[step])
-        and journey.can_stand(journey.sky(step), route[step])
+// The city could have got to each of these places, by way of the step before.
+spec fn leads_back(journey: Journey, history: [Region], step: Int, places: Region) -> Bool {
+  every pixel: Pixel {
+    if covers(places.runs, pixel) {
+      if step == 0 {
+        journey.allows_start(pixel)
+      } else {
+        journey.can_stand(journey.sky(step), pixel)
+          and can_come_from(journey, history[step - 1], pixel)
+      }
     }
+  }
+}
+
+pub spec fn is_connected(journey: Journey, history: [Region]) -> Bool {
+  history.size <= journey.steps + 1
+    and every step in 0..history.size { leads_back(journey, history, step, history[step]) }
 }
 
 // Where the city could be at each step. The list stops before the first step at which there's
@@ -149,22 +168,48 @@ spec fn is_legal_route(journey: Journey, route: [Pixel]) -> Bool {
 pub fn reachable_places(journey: Journey) -> List<Region> {
   // No route outlasts the search.
   claim every route: List<Pixel> {
-    if is_legal_route(journey, route) { route.size <= result.size }
+    if journey.allows(route) { route.size <= result.size }
   }
+
+  // It has each place that some route gets to by that step, and no other.
+  claim every step in 0..result.size {
+    every pixel: Pixel {
+      covers(result[step].runs, pixel) == journey.can_be_at(step, pixel)
+    }
+  }
+
+  claim is_connected(journey, result)
 
   reach = Reach(journey)
   var history = List<Region>(), places = starting_places(journey)
   while not places.is_empty() {
     invariant every route: List<Pixel> {
-      if is_legal_route(journey, route) and history.size < route.size {
+      if journey.allows(route) and history.size < route.size {
         covers(places.runs, route[history.size])
       }
     }
+
+    invariant every route: List<Pixel> {
+      if journey.allows(route) {
+        every step in 0..min(route.size, history.size) { covers(history[step].runs, route[step]) }
+      }
+    }
+
+    invariant history.size <= journey.steps and is_connected(journey, history)
+    invariant leads_back(journey, history, history.size, places)
 
     history.push(places)
     step = history.size
     if step > journey.steps { break }
     places = advance(journey, reach, history[step - 1], journey.sky(step))
+  }
+
+  prove every step in 0..history.size {
+    every pixel: Pixel {
+      if covers(history[step].runs, pixel) { journey.can_be_at(step, pixel) }
+    }
+  } by {
+    each_place_ends_a_route(journey, history, step, pixel)
   }
 
   history
