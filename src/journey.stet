@@ -78,3 +78,19 @@ pub spec fn Journey.can_be_at(self, step: Int, pixel: Pixel) -> Bool {
     @allows(route) and route.size == step + 1 and route[step] == pixel
   }
 }
+
+// The search and its claims share `can_stand` and `can_move`, so this says again, from the spec,
+// what the writer is promised. A slip in either of those breaks it.
+pub proof fn an_allowed_route_is_safe(journey: Journey, route: [Pixel], step: Int) {
+  require journey.allows(route), 0 <= step < route.size
+
+  spec grid = journey.land.grid
+  claim journey.land.has(route[step])
+  claim journey.sky(step).light(grid.center(route[step]), journey.band) == :twilight
+  claim journey.sky(step).is_on_side(grid.center(route[step]), journey.side)
+  claim if journey.start is some(start) { route[0] == start }
+  claim if step > 0 {
+    grid.separation_between(route[step - 1], route[step]) <= journey.step_separation()
+      and crossing.is_dry_between(journey.land, route[step - 1], route[step])
+  }
+}

@@ -26,3 +26,20 @@ test "the speed's limit is sharp, even across the map's edge or over a pole" {
   expect upright_world("#", needed * 1.000_001).can_move(from, to)
   expect not upright_world("#", needed * 0.999_999).can_move(from, to)
 }
+
+test "a route that breaks any rule isn't allowed" {
+  route = [Pixel { row: 17, column: 54 }, Pixel { row: 17, column: 53 }]
+  claim upright_world("#", 55.6).allows(route)
+  claim not upright_world("#", 55.5).allows(route)
+  claim not upright_world(".", 55.6).allows(route[..1])
+  claim not upright_world("#", 55.6).allows(route[1..])
+  claim not Journey { ..upright_world("#", 55.6), side: :dawn }.allows(route)
+
+  elsewhere = Pixel { row: 18, column: 54 }
+  claim Journey { ..upright_world("#", 55.6), start: route[0] }.allows(route)
+  claim not Journey { ..upright_world("#", 55.6), start: elsewhere }.allows(route)
+
+  southward = [Pixel { row: 10, column: 54 }, Pixel { row: 25, column: 53 }]
+  claim upright_world("#", 1000.0).allows(southward)
+  claim not upright_world("#\n.\n#", 1000.0).allows(southward)
+}

@@ -90,6 +90,9 @@ pub fn Region.rows_where(self, passes: fn(u16) -> Bool) -> Region {
 }
 
 pub fn Region.pixels(self) -> List<Pixel> {
+  claim every pixel in result { covers(@runs, pixel) }
+  claim result.is_empty() == @is_empty()
+
   var pixels = List<Pixel>()
   for run in @runs {
     for column in run.first..=run.last { pixels.push(Pixel { row: run.row, column }) }

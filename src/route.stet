@@ -1,10 +1,10 @@
 // Picks one route through the reachable places, by working back from the last step.
-import ./grid { Pixel }
+import ./grid { Grid, Pixel }
 import ./journey { Journey }
 import ./light { Sky }
-import ./reach { Reach }
-import ./region { Region }
-import ./search
+import ./reach { Reach, Source }
+import ./region { Region, covers }
+import ./search { can_come_from, is_connected }
 
 // Both lists have an item for each step that some route lasts until.
 pub type Outcome {
@@ -13,11 +13,32 @@ pub type Outcome {
   pub readonly route: List<Pixel>,
 }
   claim @route.size == @reachable.size
-  claim every step in 0..@route.size { @journey.can_stand(@journey.sky(step), @route[step]) }
-  claim every step in 1..@route.size { @journey.can_move(@route[step - 1], @route[step]) }
+  // The route keeps every rule, and no route lasts longer.
+  claim @route.is_empty() or @journey.allows(@route)
+  claim every other: List<Pixel> {
+    if @journey.allows(other) { other.size <= @route.size }
+  }
+  // The reachable places are just those that some route gets to.
+  claim every step in 0..@reachable.size {
+    every pixel: Pixel {
+      covers(@reachable[step].runs, pixel) == @journey.can_be_at(step, pixel)
+    }
+  }
 
 // The first step at which the city has nowhere to be, or none if it survives.
 pub fn Outcome.fatal_step(self) -> Int? {
+  // Either verdict is true of every route that the rules allow.
+  claim if result is none {
+    @journey.allows(@route) and @route.size == @journey.steps + 1
+  }
+
+  claim if result is some(step) {
+    0 <= step <= @journey.steps and every pixel: Pixel { not @journey.can_be_at(step, pixel) }
+  }
+
+  // And the date isn't later than it should be.
+  claim if result is some(step) and step > 0 { @journey.allows(@route) and @route.size == step }
+
   if @route.size > @journey.steps { none } else { @route.size }
 }
 
@@ -32,26 +53,26 @@ pub fn plan(take journey: Journey) -> Outcome {
 
   reachable = search.reachable_places(journey)
   route = trace_back(journey, reachable)
-  if not keeps_rules(journey, route) { panic("the search made a route that breaks a rule") }
   Outcome { journey, reachable, route }
 }
 
-// This uses none of the search's tables or shortcuts.
-fn keeps_rules(journey: Journey, route: [Pixel]) -> Bool {
-  for step, pixel in route {
-    if not journey.can_stand(journey.sky(step), pixel) { return false }
-    if step > 0 and not journey.can_move(route[step - 1], pixel) { return false }
-  }
-
-  true
-}
-
 fn trace_back(journey: Journey, reachable: [Region]) -> List<Pixel> {
+  proved require is_connected(journey, reachable)
+  proved require every places in reachable { not places.is_empty() }
+
   claim result.size == reachable.size
+  claim result.is_empty() or journey.allows(result)
 
   reach = Reach(journey)
   var route = List<Pixel>()
   for step, places in reverse reachable {
+    invariant route.size == reachable.size - step
+    invariant every back in 0..route.size {
+      covers(reachable[reachable.size - 1 - back].runs, route[back])
+    }
+
+    invariant every back in 1..route.size { journey.can_move(route[back], route[back - 1]) }
+
     sky = journey.sky(step)
     route.push(match route.last() {
       some(next) => stop_before(journey, reach, sky, places, next)
@@ -71,28 +92,63 @@ fn off_middle(journey: Journey, sky: Sky, pixel: Pixel) -> F64 {
 
 // Dusk makes a better story than dawn, and a march around the world than a huddle at a pole.
 fn last_stop(journey: Journey, sky: Sky, places: Region) -> Pixel {
+  proved require not places.is_empty()
+
+  claim covers(places.runs, result)
+
   grid = journey.land.grid
-  places.pixels().min_by(pixel => {
+  best = places.pixels().min_by(pixel => {
     is_dawn = sky.is_on_side(grid.center(pixel), :dawn)
     (is_dawn, off_middle(journey, sky, pixel) + 0.2 * grid.latitude(pixel.row).abs())
-  }) else panic("the search keeps no empty step")
+  })
+
+  // So this can't panic.
+  prove best is not none
+  best else never
+}
+
+spec fn is_in_reach(grid: Grid, sources: [Source], from: Pixel, to: Pixel) -> Bool {
+  from.column < grid.width and any source in sources {
+    source.run.has(from) and source.spans(grid, from.column, to.column)
+  }
+}
+
+fn places_in_reach(grid: Grid, sources: [Source], to: Pixel) -> List<Pixel> {
+  require grid.has(to)
+
+  claim every from: Pixel { result.has(from) == is_in_reach(grid, sources, from, to) }
+
+  var places = List<Pixel>()
+  for at, source in sources {
+    invariant every from: Pixel {
+      places.has(from) == is_in_reach(grid, sources[..at], from, to)
+    }
+
+    for column in source.run.first..=source.run.last {
+      if source.spans(grid, column, to.column) {
+        places.push(Pixel { row: source.run.row, column })
+      }
+    }
+  }
+
+  places
 }
 
 // Weighs a short move against staying near the middle of the band.
 fn stop_before(journey: Journey, reach: Reach, sky: Sky, places: Region, next: Pixel) -> Pixel {
+  proved require reach.is_exact_for(journey) and can_come_from(journey, places, next)
+
+  claim covers(places.runs, result) and journey.can_move(result, next)
+
   grid = journey.land.grid
-  var choices = List<(F64, Pixel)>()
-  for source in reach.sources(places, next.row) {
-    for column in source.run.first..=source.run.last {
-      if not source.spans(grid, column, next.column) { continue }
-      pixel = Pixel { row: source.run.row, column }
-      choices.push(
-        (grid.angle_between(pixel, next).hypot(2.0 * off_middle(journey, sky, pixel)), pixel)
-      )
-    }
-  }
+  var choices = places_in_reach(grid, reach.sources(places, next.row), next).map(pixel => {
+    (grid.angle_between(pixel, next).hypot(2.0 * off_middle(journey, sky, pixel)), pixel)
+  })
 
   choices.sort_by(((cost, _)) => cost)
   choice = choices.first_where(((_, pixel)) => journey.can_move(pixel, next))
-  (choice else panic("each reachable place was reached from somewhere")).1
+
+  // So this can't panic.
+  prove choice is not none
+  (choice else never).1
 }

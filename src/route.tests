@@ -38,16 +38,3 @@ test "when all routes end, the one that lasts longest is kept" {
   expect outcome.route[18].column == 37
   expect plan(upright_world(".", 60.0)).fatal_step() == 0
 }
-
-test "the last check refuses a route that breaks any rule" {
-  route = [Pixel { row: 17, column: 54 }, Pixel { row: 17, column: 53 }]
-  expect keeps_rules(upright_world("#", 55.6), route)
-  expect not keeps_rules(upright_world("#", 55.5), route)
-  expect not keeps_rules(upright_world(".", 55.6), route[..1])
-  expect not keeps_rules(upright_world("#", 55.6), route[1..])
-  expect not keeps_rules(Journey { ..upright_world("#", 55.6), side: :dawn }, route)
-
-  southward = [Pixel { row: 10, column: 54 }, Pixel { row: 25, column: 53 }]
-  expect keeps_rules(upright_world("#", 1000.0), southward)
-  expect not keeps_rules(upright_world("#\n.\n#", 1000.0), southward)
-}

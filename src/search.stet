@@ -178,7 +178,7 @@ pub fn reachable_places(journey: Journey) -> List<Region> {
     }
   }
 
-  claim is_connected(journey, result)
+  claim is_connected(journey, result) and every places in result { not places.is_empty() }
 
   reach = Reach(journey)
   var history = List<Region>(), places = starting_places(journey)
@@ -196,6 +196,7 @@ pub fn reachable_places(journey: Journey) -> List<Region> {
     }
 
     invariant history.size <= journey.steps and is_connected(journey, history)
+    invariant every earlier in history { not earlier.is_empty() }
     invariant leads_back(journey, history, history.size, places)
 
     history.push(places)
