@@ -46,8 +46,7 @@ pub proof fn higher_is_never_darker(band: Band, lower: Sine, higher: Sine) {
 pub data Sky { sun: Direction, drift: Direction }
 
 pub fn Sky.new(planet: Planet, time: F64) -> Sky {
-  instant = 1e-4 / max(planet.top_sun_rate(), 1.0 / planet.year)
-  Sky { sun: planet.sun(time), drift: planet.sun(time + instant) - planet.sun(time - instant) }
+  Sky { sun: planet.sun(time), drift: planet.sun_drift(time) }
 }
 
 // Rounding can take the product of two unit vectors just past 1.

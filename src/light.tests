@@ -1,4 +1,4 @@
-import ./grid { direction }
+import ./grid { direction, longitude_of }
 
 const upright = Planet { tilt: 0.0, day: 1.0, year: 360.0, eccentricity: 0.0, perihelion: 0.0 }
 
@@ -28,4 +28,13 @@ test "at midsummer the pole has the sun at the height of the tilt" {
   expect sky.sun_height(place(90.0, 0.0)).is_near(30.0, 1e-9)
   expect sky.sun_height(place(50.0, 0.0)).is_near(70.0, 1e-9)
   expect sky.sun_height(place(50.0, 180.0)).is_near(-10.0, 1e-9)
+}
+
+test "dawn and dusk are told apart on a very long oval" {
+  // Far from its sun the planet hardly moves along its orbit, so the spin alone moves the sun.
+  planet = Planet { ..upright, day: 120.0, eccentricity: each(0.999_999_99, 1.0 - 1e-15) }
+  sky = Sky(planet, each(65.0, 198.0, 1000.0))
+  noon = longitude_of(sky.sun).to_degrees()
+  expect sky.is_on_side(place(0.0, noon + 90.0), :dusk)
+  expect sky.is_on_side(place(0.0, noon - 90.0), :dawn)
 }

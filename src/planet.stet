@@ -38,15 +38,25 @@ fn stretch(anomaly: F64, eccentricity: F64) -> F64 {
   2.0 * ((1.0 + eccentricity).sqrt() * half.sin()).atan2((1.0 - eccentricity).sqrt() * half.cos())
 }
 
-fn Planet.true_anomaly(self, time: F64) -> F64 {
+fn Planet.eccentric_anomaly_at(self, time: F64) -> F64 {
   at_equinox = stretch(-@perihelion.to_radians(), -@eccentricity)
   mean_anomaly = at_equinox - @eccentricity * at_equinox.sin() + tau * (time / @year).floor_mod(1.0)
-  stretch(eccentric_anomaly(mean_anomaly, @eccentricity), @eccentricity)
+  eccentric_anomaly(mean_anomaly, @eccentricity)
+}
+
+fn Planet.true_anomaly(self, time: F64) -> F64 {
+  stretch(@eccentric_anomaly_at(time), @eccentricity)
 }
 
 // How far the planet has gone around its sun since the last spring equinox, in radians.
 fn Planet.orbit_angle(self, time: F64) -> F64 {
   (@true_anomaly(time) - @true_anomaly(0.0)).floor_mod(tau)
+}
+
+// In radians for each Earth day. By Kepler's second law, it falls with the square of the distance.
+fn Planet.orbit_rate(self, time: F64) -> F64 {
+  distance = 1.0 - @eccentricity * @eccentric_anomaly_at(time).cos()
+  tau / @year * ((1.0 - @eccentricity) * (1.0 + @eccentricity)).sqrt() / distance.powi(2)
 }
 
 pub fn Planet.northern_season(self, time: F64) -> Season {
@@ -65,13 +75,27 @@ fn Planet.spin_rate(self) -> F64 {
 // After more turns than this, a float's rounding would move the sun by a pixel of the finest map.
 pub fn Planet.can_follow_sun(self, until: F64) -> Bool { until / @day + until / @year <= 1e10 }
 
+// Takes a vector among the stars, and gives it as the spinning ground sees it.
+fn Planet.seen_from_ground(self, time: F64, x: F64, y: F64, z: F64) -> Direction {
+  spin = @spin_rate() * time
+  vec3(x * spin.cos() + y * spin.sin(), y * spin.cos() - x * spin.sin(), z)
+}
+
 // The point that has the sun straight overhead.
 pub fn Planet.sun(self, time: F64) -> Direction {
   orbit = @orbit_angle(time)
   tilt = @tilt.to_radians()
-  (x, y) = (orbit.cos(), orbit.sin() * tilt.cos())
-  spin = @spin_rate() * time
-  vec3(x * spin.cos() + y * spin.sin(), y * spin.cos() - x * spin.sin(), orbit.sin() * tilt.sin())
+  @seen_from_ground(time, orbit.cos(), orbit.sin() * tilt.cos(), orbit.sin() * tilt.sin())
+}
+
+// That point's velocity. Comparing the sun at two close moments won't do on a long oval, where
+// moments that are close enough for its near end round to the same float.
+pub fn Planet.sun_drift(self, time: F64) -> Direction {
+  (orbit, rate) = (@orbit_angle(time), @orbit_rate(time))
+  tilt = @tilt.to_radians()
+  x = orbit.sin() * (@spin_rate() * tilt.cos() - rate)
+  y = orbit.cos() * (rate * tilt.cos() - @spin_rate())
+  @seen_from_ground(time, x, y, orbit.cos() * rate * tilt.sin())
 }
 
 // The sun never crosses the sky faster than this, in radians for each Earth day. Its motion is the

@@ -81,3 +81,17 @@ test "the sun never beats its top rate" {
     expect moved <= 0.01 * planet.top_sun_rate() + 1e-12
   }
 }
+
+test "the sun's drift is how its place changes" {
+  planet = Planet {
+    ..earth,
+    tilt: each(0.0, 60.0, 90.0, 150.0),
+    day: each(9.0, 5000.0),
+    eccentricity: each(0.0, 0.7),
+  }
+
+  for day in 0..366 {
+    moved = planet.sun(F64(day) + 1e-4) - planet.sun(F64(day) - 1e-4)
+    expect (moved.scale(1.0 / 2e-4) - planet.sun_drift(F64(day))).length() < 1e-8
+  }
+}
