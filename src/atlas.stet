@@ -3,7 +3,7 @@ import markup
 import ./grid { Pixel }
 import ./journey { Journey }
 import ./light { Light, Sky }
-import ./region { Region }
+import ./region { Region, covers }
 import ./report { number }
 import ./route { Outcome }
 import ./view { View }
@@ -53,7 +53,27 @@ fn steps_to_show(route_size: Size, maps: Size) -> List<Int> {
   List.filled_by(count, index => if count == 1 { last } else { index * last / (count - 1) })
 }
 
+spec fn is_painted_rightly(journey: Journey, sky: Sky, pixel: Pixel, paint: Paint) -> Bool {
+  if not journey.land.grid.has(pixel) { return false }
+  light = sky.light(journey.land.grid.center(pixel), journey.band)
+  (paint is :day_land | :day_sea) == (light == :day)
+    and (paint is :twilight_land | :twilight_sea) == (light == :twilight)
+    and (paint is :night_land | :night_sea) == (light == :night)
+    and (paint is :day_land | :twilight_land | :night_land) == journey.land.has(pixel)
+}
+
 fn light_layers(journey: Journey, sky: Sky) -> List<Layer> {
+  // Each pixel is in exactly one layer, which is the one for its light and its ground.
+  claim every pixel: Pixel {
+    if journey.land.grid.has(pixel) { result.count(layer => covers(layer.region.runs, pixel)) == 1 }
+  }
+
+  claim every layer in result {
+    every pixel: Pixel {
+      if covers(layer.region.runs, pixel) { is_painted_rightly(journey, sky, pixel, layer.paint) }
+    }
+  }
+
   grid = journey.land.grid
   Paint.all.filter(paint => paint != :reachable).map(paint => {
     region = Region.select(grid, pixel => {
@@ -71,6 +91,19 @@ fn leg_stops(outcome: Outcome, steps: [Int], index: Int) -> [Pixel] {
 }
 
 fn dated_scene(outcome: Outcome, steps: [Int], index: Int) -> Scene {
+  require 0 <= index < steps.size, steps[index] >= 0
+
+  // The top layer is gold just where the city could be on that date, and the marker is at its stop.
+  claim if steps[index] < outcome.route.size {
+    result.layers.last() is some(top) and top.paint == :reachable and every pixel: Pixel {
+      covers(top.region.runs, pixel) == outcome.journey.can_be_at(steps[index], pixel)
+    }
+  }
+
+  claim if outcome.route.get(steps[index]) is some(stop) {
+    result.markers == [Marker { label: index + 1, pixel: stop }]
+  }
+
   journey = outcome.journey
   grid = journey.land.grid
   step = steps[index]

@@ -82,6 +82,10 @@ fn join_rows(rows: [List<Run>]) -> List<Run> {
 }
 
 pub fn Region.select(grid: Grid, passes: pure fn(Pixel) -> Bool) -> Region {
+  claim every pixel: Pixel {
+    covers(result.runs, pixel) == (grid.has(pixel) and passes(pixel))
+  }
+
   Region.by_rows(grid, row => runs_in_row(grid, row, passes))
 }
 

@@ -26,6 +26,11 @@ pub fn place(grid: Grid, pixel: Pixel) -> Text {
 }
 
 pub fn verdict(outcome: Outcome) -> Text {
+  claim if outcome.fatal_step() is none { result.starts_with("The city survives to ") }
+  claim if outcome.fatal_step() is some(step) {
+    result.starts_with("All routes end on {date(outcome.journey, step)}")
+  }
+
   match outcome.fatal_step() {
     none => "The city survives to {date(outcome.journey, outcome.journey.steps)}."
     some(0) => "All routes end on {date(outcome.journey, 0)}: no land is in the chosen twilight."
