@@ -1,13 +1,33 @@
-import ./grid { Grid, latitude_of, longitude_of }
+import math { tau }
+import random
+import ./grid { Direction, Grid, latitude_of, longitude_of }
 import ./region { Region }
 
 fn at(row: u16, column: u16) -> Pixel { Pixel { row, column } }
 
+// Adds points up to `to`, close enough together to skip no pixel, even a thin one by a pole.
+fn walk(edit points: List<Direction>, from: Direction, to: Direction) {
+  turn = (longitude_of(to) - longitude_of(from)).abs()
+  if max((latitude_of(to) - latitude_of(from)).abs(), min(turn, tau - turn)) < 0.004 {
+    points.push(to)
+    return
+  }
+
+  middle = from.mix(to, 0.5)
+  walk(edit points, from, middle)
+  walk(edit points, middle, to)
+}
+
 // Walks along the chord between the two centers, and notes each pixel within `slack` radians.
 fn pixels_on_the_way(grid: Grid, from: Pixel, to: Pixel, slack: F64) -> Set<Pixel> {
-  var pixels = Set<Pixel>()
+  var points = List<Direction>(), pixels = Set<Pixel>()
   for step in 0..=2000 {
-    point = grid.center(from).mix(grid.center(to), F64(step) / 2000.0)
+    next = grid.center(from).mix(grid.center(to), F64(step) / 2000.0)
+    last = points.last() else next
+    walk(edit points, last, next)
+  }
+
+  for point in points {
     for north in [-slack, slack] {
       for east in [-slack, slack] {
         pixels.add(grid.pixel_at(latitude_of(point) + north, longitude_of(point) + east))
@@ -56,4 +76,38 @@ test "the way to the opposite meridian is over the nearer pole, which has to be 
   moat = Land.from_drawing(Grid(8), "########\n.#######\n########\n########")
   expect not is_dry_between(moat, at(2, 0), at(0, 4))
   expect not is_dry_between(moat, at(0, 4), at(2, 0))
+}
+
+test "on any grid, a lake blocks just the arcs that touch it" (seed: Int) {
+  var rng = random.new(seed)
+  grid = Grid(2 * rng.between(2, 30))
+  everywhere = Region.select(grid, _ => true).pixels()
+  from = everywhere[rng.below(everywhere.size)]
+  to = everywhere[rng.below(everywhere.size)]
+
+  // Going over a pole touches all of its row. Between opposite points, the pole is the north one.
+  is_over_pole = 2 * (Int(from.column) - to.column).abs() == grid.width
+  polar_row = if Int(from.row) + to.row < grid.height() { 0 } else { grid.height() - 1 }
+  polar_way = Set.of(everywhere.filter(pixel => {
+    pixel.row == polar_row or [from, to].any(end => {
+      pixel.column == end.column and (pixel.row - polar_row).abs() <= (end.row - polar_row).abs()
+    })
+  }))
+
+  touched = if is_over_pole { polar_way } else { pixels_on_the_way(grid, from, to, 0.0) }
+  near = if is_over_pole { polar_way } else { pixels_on_the_way(grid, from, to, 0.004) }
+  expect is_dry_between(Land.select(grid, pixel => near.has(pixel)), from, to)
+  for lake in touched {
+    expect not is_dry_between(Land.select(grid, pixel => pixel != lake), from, to)
+  }
+}
+
+test "an arc that passes close by a pole needs only the pixels on its way" {
+  grid = Grid(each(58, 60))
+  from = at(u16(each(0, 1, 14, 28)), 0)
+  for row in 0..grid.height() {
+    to = at(u16(row), u16(grid.width / 2 - 1))
+    near = pixels_on_the_way(grid, from, to, 0.004)
+    expect is_dry_between(Land.select(grid, pixel => near.has(pixel)), from, to)
+  }
 }

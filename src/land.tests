@@ -44,3 +44,26 @@ test "the seed decides the seas" {
   expect Land.invent(Grid(36), 1, 40.0).drawn() == Land.invent(Grid(36), 1, 40.0).drawn()
   expect Land.invent(Grid(36), 1, 40.0).drawn() != Land.invent(Grid(36), 2, 40.0).drawn()
 }
+
+test "a pixel is sea just if some drawn sea overlaps it, at any two sizes" (seed: Int) {
+  var rng = random.new(seed)
+  grid = Grid(2 * rng.between(2, 12))
+  (lines, marks) = (rng.between(1, 30), rng.between(1, 30))
+  (sea_line, sea_mark) = (rng.below(lines), rng.below(marks))
+  drawing = List.filled_by(lines, line => {
+    if line != sea_line { return "#".repeat(marks) }
+    "{"#".repeat(sea_mark)}~{"#".repeat(marks - sea_mark - 1)}"
+  })
+
+  land = Land.from_drawing(grid, drawing.join("\n"))
+  for pixel in Region.select(grid, _ => true).pixels() {
+    is_wet = overlaps(pixel.row, grid.height(), sea_line, lines)
+      and overlaps(pixel.column, grid.width, sea_mark, marks)
+    expect land.has(pixel) == not is_wet
+  }
+}
+
+// When one line is cut into pixels and also into cells, whether these two share more than a point.
+fn overlaps(pixel: Int, pixels: Int, cell: Int, cells: Int) -> Bool {
+  max(pixel * cells, cell * pixels) < min((pixel + 1) * cells, (cell + 1) * pixels)
+}
