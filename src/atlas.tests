@@ -1,3 +1,4 @@
+import ./planet { Planet }
 import ./route { plan }
 import ./worlds { belt, random_world, upright_world }
 
@@ -43,4 +44,13 @@ test "the picture has the pixels' caution whenever a moving city is left behind"
   } else {
     expect not svg.contains("Caution")
   }
+}
+
+test "the picture repeats the writer's question" {
+  world = upright_world("#", 55.6)
+  planet = Planet { ..world.planet, tilt: 12.0, eccentricity: 0.25 }
+  expect draw(plan(Journey { ..world, planet, duration: 1.0, steps: 2 }), 1).contains(
+    "Tilt 12°, eccentricity 0.25, radius 6371 km. In Earth days, noon comes every 30 and a year is 300."
+      + " The city can go 55.6 km/h, and needs dusk, with the sun from -10° to 0°."
+  )
 }

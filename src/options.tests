@@ -67,3 +67,19 @@ test "the start has to be a place where the city can stand" {
   expect Options { ..at_dusk, start: (0.0, 0.0) }.journey("#") fails Refusal.start_in_day
   expect Options { ..at_dusk, start: (0.0, 180.0) }.journey("#") fails Refusal.start_in_night
 }
+
+test "the sun moves at most 10° in a step, however wide the band is" {
+  expect Options { ..upright(), duration: 99.0, band: (-60.0, 0.0) }.journey(none).steps == 30
+}
+
+test "years count toward the turns that are too many" {
+  options = Options { ..upright(), day: 2.0, duration: 1e10, step: 1e10 }
+  expect Options { ..options, year: 2.0 }.journey(none).steps == 1
+  expect Options { ..options, year: 1.99 }.journey(none) fails Refusal.too_many_turns
+}
+
+test "without a drawing, the seas come from the seed and the percentage" {
+  (seed, sea_percent) = each((1, 35.0), (7, 35.0), (7, 60.0))
+  land = Options { ..upright(), seed, sea_percent }.journey(none).land
+  expect land == Land.invent(Grid(72), seed, sea_percent)
+}

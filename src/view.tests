@@ -26,3 +26,13 @@ test "a move to the opposite meridian is drawn over the pole" {
   stops = [Pixel { row: 3, column: 0 }, Pixel { row: each(3, 14), column: 18 }]
   expect View.north.route_path(Grid(36), stops).contains("L180 180L")
 }
+
+test "the flat map has a meridian and a parallel every 30°" {
+  lines = View.flat.graticule_path().split('M').list()[1..]
+  expect lines.size == 17
+  for index in 0..12 { expect lines[index] == "{60 * index} 360 {60 * index} 0" }
+  for index in 0..5 {
+    y = 300 - 60 * index
+    expect lines[12 + index].starts_with("0 {y} ") and lines[12 + index].ends_with(" 720 {y}")
+  }
+}
