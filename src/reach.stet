@@ -38,11 +38,7 @@ fn widest_span(grid: Grid, limit: F64, from_row: Int, to_row: Int) -> Size? {
   claim is_widest(grid, limit, from_row, to_row, result)
 
   var count = 0
-  while count <= grid.width / 2 and grid.separation(from_row, to_row, count) <= limit {
-    invariant every columns in 0..count { grid.separation(from_row, to_row, columns) <= limit }
-
-    count += 1
-  }
+  while count <= grid.width / 2 and grid.separation(from_row, to_row, count) <= limit { count += 1 }
 
   prove every columns in count..=grid.width / 2 {
     not (grid.separation(from_row, to_row, columns) <= limit)

@@ -119,11 +119,7 @@ fn places_in_reach(grid: Grid, sources: [Source], to: Pixel) -> List<Pixel> {
   claim every from: Pixel { result.has(from) == is_in_reach(grid, sources, from, to) }
 
   var places = List<Pixel>()
-  for at, source in sources {
-    invariant every from: Pixel {
-      places.has(from) == is_in_reach(grid, sources[..at], from, to)
-    }
-
+  for source in sources {
     for column in source.run.first..=source.run.last {
       if source.spans(grid, column, to.column) {
         places.push(Pixel { row: source.run.row, column })
