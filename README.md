@@ -36,18 +36,30 @@ There's also a quicker check. Raise `--speed` until, less the share in its cauti
 
 On four cores the default takes about a second. `--width 4320` takes about a minute, and a year of 24-hour days at 900 km/h about 20 seconds. A very fast city or sun needs many steps, and takes longer in proportion.
 
-## What's proved, checked and tested
-**Proved**
-- Each height of the sun is exactly one of day (above the band), twilight (in it) and night (below it).
-- No route outlasts the search: if any route keeps the rules until some step, the search gets that far too. This takes as given which pixels are land in the chosen twilight, the test for water along a move, and the table of which pixels are one move apart. Those three are only tested.
-- When a moving city's routes end after day 0, the summary ends with the caution about pixels. The share that it gives, and its copy on the maps, are only tested.
-- The columns between two pixels are counted the shorter way around, even across the map's edge.
+## What's proved and what's tested
+A route *keeps the rules* if it begins at `--start` when that's given, each stop is on land and in the chosen twilight, and each move is within the city's speed and touches no sea.
 
-**Checked on every run,** before anything is saved: each stop of the route is on land and in the chosen twilight, and each move is within the city's speed and touches no sea.
+**Proved**
+- The route that's found keeps the rules, and no route that keeps them lasts longer.
+- "The city survives" is said only if that route lasts to the end. "All routes end" names the first step that no route gets to.
+- The gold for each date is exactly the pixels where some route that keeps the rules can be on that date, and that date's marker is at the route's stop.
+- The search's table of moves has every move that's within the city's speed, and no other. The columns between two pixels are counted the shorter way around, even across the map's edge.
+- Each height of the sun is exactly one of day (above the band), twilight (in it) and night (below it). For each date, each pixel is in exactly one layer of light, which is the one for its light and its ground.
+- When a moving city's routes end after day 0, the summary ends with the caution about pixels.
+
+**Where the proofs stop**
+- They take as given where the sun is and whether it's rising, which pixels are land, the formulas for a move's length and for the distance that the city can go in a step, and the test for water along a move. Those use sines, or come from the input, and are only tested.
+- They end at the route, the layers and the markers. Writing those as SVG and CSV, and a step as a date, is only tested.
+- They're about runs that finish. Picking the route is proved to find a stop at each step, but the program as a whole isn't proved never to panic. The route isn't checked again at run time.
 
 **Only tested**
-- The sun's position, against Earth's almanac and a separate program.
-- Distances, and the search as a whole, against trying every move on 400 small planets.
-- That a city on the equator survives if it outruns the twilight by more than the caution's share, and that four times the width at least halves that share.
-- Water along a move, against walking the arc in small steps.
-- Reading the options and the drawing, that the route begins at `--start`, and all else that's printed or saved. test/routes.py checks every stop and move in route.csv, and that each pixel of a saved map is painted once, as what it is.
+- The sun's position, against Earth's almanac and a separate program, and dawn and dusk against how that position changes.
+- Distances and the speed's limit, against the angle between vectors, including across the edge and over a pole.
+- Water along a move, against walking the arc in small steps on grids up to 60 pixels wide, and that a pixel is sea just if some drawn sea overlaps it.
+- The search as a whole, against trying every move on 400 small planets.
+- The share in the caution about pixels, and its copy on the maps. That a city on the equator survives if it outruns the twilight by more than that share, and that four times the width at least halves it.
+- Reading the options, which of the longest routes is shown, and all else that's printed or saved.
+
+Two scripts check the saved files against test/model.py, which has its own sun, its own test for water and its own search:
+- test/routes.py checks every stop and move in route.csv, and each pixel of the last flat map, at widths 720 and 1440. Its journeys include `--side`, `--start` and a tilt over 90°.
+- test/pictures.py reads every row of maps.svg in all three views, at width 120. It checks the color of each pixel against the legend, including the gold, and the route's line, the markers and the captions.
