@@ -1,10 +1,15 @@
 // These tests run the real main on a simulated machine.
-import server/scenarios { read_file, run_command }
+import server/scenarios { main_host, read_file, run_command }
 import ./worlds { belt }
 
 fn with_tool(scene: fn()) {
   drawing = belt("#")
-  scenarios.run(main, autostart: false, files: [("belt", drawing), ("ragged", "##\n#\n")], scene)
+  scenarios.run(
+    main,
+    autostart: false,
+    files: [("belt", drawing), ("land", "#"), ("ragged", "##\n#\n")],
+    scene,
+  )
 }
 
 const on_the_belt = "--seas belt --width 72 --tilt 0 --eccentricity 0 --day 72 --step 1 --band -5 0"
@@ -67,4 +72,18 @@ test "bad input is explained, and nothing is written" with scenarios {
 
 test "output that can't be saved is reported" with scenarios {
   with_tool(() => { expect run_command("--width 8 -o belt/maps").exit_code == 3 })
+}
+
+const tiny = "--width 8 --seas land --band -40 0 --step 10 --maps 1 -o out"
+const surviving = "{tiny} --duration 30 --speed 99"
+const doomed = "{tiny} --duration 90 --speed 0"
+
+test "a picture that can't be replaced isn't left beside the new route" with scenarios {
+  with_tool(() => {
+    expect run_command(doomed).exit_code == 0
+    main_host().edit_disk(disk => { disk.denied = ["out/maps.svg"] })
+    expect run_command(surviving).exit_code == 3
+    expect read_file("out/maps.svg") is some(svg) and svg.contains("All routes end")
+    expect read_file("out/route.csv") == ""
+  })
 }
