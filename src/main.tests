@@ -1,5 +1,5 @@
 // These tests run the real main on a simulated machine.
-import server/scenarios { main_host, read_file, run_command }
+import server/scenarios { check_concurrent, main_host, read_file, run_command }
 import ./worlds { belt }
 
 fn with_tool(scene: fn()) {
@@ -86,4 +86,27 @@ test "a picture that can't be replaced isn't left beside the new route" with sce
     expect read_file("out/maps.svg") is some(svg) and svg.contains("All routes end")
     expect read_file("out/route.csv") == ""
   })
+}
+
+fn saved_files() -> (Text?, Text?) { (read_file("out/route.csv"), read_file("out/maps.svg")) }
+
+fn files_saved_by(arguments: Str) -> (Text?, Text?) {
+  expect run_command(arguments).exit_code == 0
+  saved_files()
+}
+
+test "whatever fails, a saved route belongs to the picture beside it" with scenarios {
+  with_tool(() => {
+    after = files_saved_by(surviving)
+    before = files_saved_by(doomed)
+    run = simulate(() => run_command(surviving))
+    files = saved_files()
+    expect files == before or files == after or files.0 == ""
+    if run.exit_code == 0 or run.stdout != "" { expect files == after }
+    expect files_saved_by(surviving) == after
+  })
+}
+
+test "two runs that share a folder leave both files of one of them" with scenarios {
+  with_tool(() => check_concurrent(surviving, doomed))
 }
