@@ -9,6 +9,7 @@
 6. Every pixel is exactly one of day, twilight and night.
 7. I'm never told that the twilight left my moving city behind without being told how much speed the pixels may have cost it.
 8. A finer map brings my city closer to its true speed. Without `--step`, from width 720 up, four times the width at least halves the share that the pixels may cost (before its cap of 100%), and doesn't lengthen the steps.
+9. A route in route.csv is always the one in the maps.svg beside it.
 
 ## Other rules
 - Dawn counts as twilight unless `--side dusk` is given, which keeps the city where the sun isn't rising.
@@ -20,6 +21,6 @@
 - Of the routes that last longest, the one shown favors short moves and the middle of the band, and ends at dusk and near the equator if it can. It needn't be the shortest.
 - When all routes end, the maps and the route are still saved, up to the last step that has one.
 - The caution about pixels is the last one printed, and is also above the verdict in maps.svg. A city with a speed of 0, or with nowhere to stand on day 0, doesn't get it.
-- A run replaces the two files in its folder.
+- A run replaces the two files in its folder, and runs that share a folder take turns to save. One that fails or is killed while it saves may leave route.csv empty.
 - The exit code is 0 for either verdict, 2 for bad input, and 3 if a file can't be saved.
 - Input is refused if it needs over 4 billion steps, or over 10 billion of the planet's days and years together, since the numbers wouldn't hold them.

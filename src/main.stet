@@ -17,9 +17,14 @@ fn read_journey(options: Options) -> Journey {
 }
 
 fn save(outcome: Outcome, maps: Size, folder: Path) {
+  (csv, svg) = (report.route_csv(outcome), atlas.draw(outcome, maps))
   io.make_folders(folder)
-  io.save("{folder}/route.csv", report.route_csv(outcome))
-  io.save("{folder}/maps.svg", atlas.draw(outcome, maps))
+  _lock = io.lock("{folder}/")
+
+  // The old route goes first, so a run that stops partway leaves no route beside the wrong picture.
+  io.save("{folder}/route.csv", "")
+  io.save("{folder}/maps.svg", svg)
+  io.save("{folder}/route.csv", csv)
 }
 
 fn report_error(exit_code: u8, message: Str) -> u8 {
