@@ -1,5 +1,5 @@
 // These tests run the real main on a simulated machine.
-import server/scenarios { check_concurrent, main_host, read_file, run_command }
+import server/scenarios { check_concurrent, main_host, read_file, run_command, write_file }
 import ./worlds { belt }
 
 fn with_tool(scene: fn()) {
@@ -109,4 +109,14 @@ test "whatever fails, a saved route belongs to the picture beside it" with scena
 
 test "two runs that share a folder leave both files of one of them" with scenarios {
   with_tool(() => check_concurrent(surviving, doomed))
+}
+
+test "the drawing is never saved over" with scenarios {
+  drawing = each("out/route.csv", "out/maps.svg")
+  with_tool(() => {
+    write_file(drawing, "#")
+    run = run_command("--width 8 --step 90 --seas {drawing} -o {each("out", "./out/")}")
+    expect read_file(drawing) == "#"
+    expect run.exit_code == 2 and run.stderr.contains("--seas would be saved over")
+  })
 }
