@@ -22,5 +22,6 @@
 - When all routes end, the maps and the route are still saved, up to the last step that has one.
 - The caution about pixels is the last one printed, and is also above the verdict in maps.svg. A city with a speed of 0, or with nowhere to stand on day 0, doesn't get it.
 - A run replaces the two files in its folder, and runs that share a folder take turns to save. One that fails or is killed while it saves may leave route.csv empty.
+- A run is refused if either file is its own `--seas`.
 - The exit code is 0 for either verdict, 2 for bad input, and 3 if a file can't be saved.
 - Input is refused if it needs over 4 billion steps, or over 10 billion of the planet's days and years together, since the numbers wouldn't hold them.

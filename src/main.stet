@@ -16,6 +16,12 @@ fn read_journey(options: Options) -> Journey {
   options.journey(drawing)
 }
 
+fn would_replace_drawing(options: Options, folder: Path) -> Bool {
+  drawing = options.seas else return false
+  io.is_same_file(drawing.path(), "{folder}/route.csv")
+    or io.is_same_file(drawing.path(), "{folder}/maps.svg")
+}
+
 fn save(outcome: Outcome, maps: Size, folder: Path) {
   (csv, svg) = (report.route_csv(outcome), atlas.draw(outcome, maps))
   io.make_folders(folder)
@@ -41,10 +47,14 @@ fn main() -> u8 {
     }
   }
 
-  outcome = route.plan(journey)
-  save(outcome, options.maps, options.out?.path() else default_folder) catch e {
-    return report_error(3, "{e}")
+  folder: Path = options.out?.path() else default_folder
+  is_in_the_way = would_replace_drawing(options, folder) catch e { return report_error(3, "{e}") }
+  if is_in_the_way {
+    return report_error(2, "--seas would be saved over; use another --out")
   }
+
+  outcome = route.plan(journey)
+  save(outcome, options.maps, folder) catch e { return report_error(3, "{e}") }
 
   Console.print(report.summary(outcome))
   Console.print("Saved maps.svg and route.csv in {options.out?.text() else default_folder}.")

@@ -4,12 +4,7 @@ import ./worlds { belt }
 
 fn with_tool(scene: fn()) {
   drawing = belt("#")
-  scenarios.run(
-    main,
-    autostart: false,
-    files: [("belt", drawing), ("land", "#"), ("ragged", "##\n#\n")],
-    scene,
-  )
+  scenarios.run(main, autostart: false, files: [("belt", drawing), ("ragged", "##\n#\n")], scene)
 }
 
 const on_the_belt = "--seas belt --width 72 --tilt 0 --eccentricity 0 --day 72 --step 1 --band -5 0"
@@ -74,7 +69,7 @@ test "output that can't be saved is reported" with scenarios {
   with_tool(() => { expect run_command("--width 8 -o belt/maps").exit_code == 3 })
 }
 
-const tiny = "--width 8 --seas land --band -40 0 --step 10 --maps 1 -o out"
+const tiny = "--width 8 --sea-percent 0 --band -40 0 --step 10 --maps 1 -o out"
 const surviving = "{tiny} --duration 30 --speed 99"
 const doomed = "{tiny} --duration 90 --speed 0"
 
