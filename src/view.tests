@@ -36,3 +36,9 @@ test "the flat map has a meridian and a parallel every 30°" {
     expect lines[12 + index].starts_with("0 {y} ") and lines[12 + index].ends_with(" 720 {y}")
   }
 }
+
+test "a row that lies across the equator is drawn in both polar views" {
+  grid = Grid(30)
+  equator = Region.select(grid, pixel => pixel.row == 7)
+  expect each(View.north, View.south).area_path(grid, equator) != ""
+}
