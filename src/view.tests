@@ -42,3 +42,12 @@ test "a row that lies across the equator is drawn in both polar views" {
   equator = Region.select(grid, pixel => pixel.row == 7)
   expect each(View.north, View.south).area_path(grid, equator) != ""
 }
+
+test "at any width, a polar view shows just the rows that reach into its half" {
+  grid = Grid(2 * (each(2, 300, 32_668) + each(0..100)))
+  for row in 0..grid.height() {
+    place = grid.center(Pixel { row: u16(row), column: 0 })
+    expect View.north.shows(place) == (2 * row < grid.height())
+    expect View.south.shows(place) == (2 * (row + 1) > grid.height())
+  }
+}
