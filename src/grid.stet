@@ -71,7 +71,10 @@ fn column_haversines(width: Width) -> List<Fraction> {
   haversines
 }
 
-fn row_latitude(width: Width, row: Int) -> F64 { pi / 2.0 - (F64(row) + 0.5) * tau / F64(width) }
+fn row_latitude(width: Width, row: Int) -> F64 {
+  if 2 * row + 1 == width / 2 { return 0.0 }  // Rounding would put the equator in one hemisphere.
+  pi / 2.0 - (F64(row) + 0.5) * tau / F64(width)
+}
 
 fn column_longitude(width: Width, column: Int) -> F64 {
   (F64(column) + 0.5) * tau / F64(width) - pi
