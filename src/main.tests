@@ -115,3 +115,11 @@ test "the drawing is never saved over" with scenarios {
     expect run.exit_code == 2 and run.stderr.contains("--seas would be saved over")
   })
 }
+
+test "a start on the wrong side is explained when the sun is going backward" with scenarios {
+  with_tool(() => {
+    run = run_command("--seas belt --width 72 --tilt 0 --day 1e9 --side dusk --start 1 95")
+    expect run.exit_code == 2
+    expect run.stderr.contains("the sun is rising") and not run.stderr.contains("sunset at 90°E")
+  })
+}
