@@ -1,5 +1,5 @@
 import random
-import ./grid { Pixel }
+import ./grid { Pixel, direction }
 
 // The sun moves 3° a day, and a pixel is 556 km.
 fn upright() -> Options {
@@ -82,4 +82,44 @@ test "without a drawing, the seas come from the seed and the percentage" {
   (seed, sea_percent) = each((1, 35.0), (7, 35.0), (7, 60.0))
   land = Options { ..upright(), seed, sea_percent }.journey(none).land
   expect land == Land.invent(Grid(72), seed, sea_percent)
+}
+
+test "whatever a refused start is told about the sun is true" (seed: Int) {
+  var rng = random.new(seed)
+  east = each(-177.5, -97.5, 2.5, 97.5)
+  options = Options {
+    ..upright(),
+    tilt: 180.0 * rng.float(),
+    day: 10.0 * 1e4.pow(rng.float()),
+    eccentricity: 0.8 * rng.float(),
+    perihelion: 360.0 * rng.float(),
+    side: each(:dusk, :dawn),
+    start: (2.5, east),
+  }
+
+  _ = options.journey("#") catch Refusal(refusal) {
+    height = sun_height(options, east, 0.0)
+    facts = [
+      ("in daylight", height > options.band.1),
+      ("in the night", height < options.band.0),
+      ("sun is rising", is_rising(options, east)),
+      ("sun isn't rising", not is_rising(options, east)),
+      ("sunset at 90°E", not is_rising(options, 90.0)),
+      (
+        "horizon at 90°E and 90°W",
+        [90.0, -90.0].all(at => sun_height(options, at, 0.0).abs() < 1e-9),
+      ),
+    ]
+    said = facts.filter(((words, _)) => refusal.message.contains(words))
+    expect not said.is_empty() and said.all(((_, is_true)) => is_true)
+  }
+}
+
+// In degrees, at 2.5°N.
+fn sun_height(options: Options, east: F64, time: F64) -> F64 {
+  light.Sky(options.planet(), time).sun_height(direction(2.5.to_radians(), east.to_radians()))
+}
+
+fn is_rising(options: Options, east: F64) -> Bool {
+  sun_height(options, east, 1e-4) > sun_height(options, east, -1e-4)
 }
