@@ -19,7 +19,7 @@ Here is a planet with drawn seas, and then a city that needs dusk, has a set sta
     tmp/twilight --seas examples/inland-seas.txt --tilt 35 --day 200 --year 500 --eccentricity 0.3 --speed 9
     tmp/twilight --seas examples/inland-seas.txt --side dusk --band -6 2 --start 20 92 --speed 10
 
-`--help` lists every option. Times are in Earth days, angles in degrees and speeds in km/h. `--day` is the average time from noon to noon, so for a planet that keeps one face to its sun, give a huge one, such as `1e9`. Day 0 is the northern spring equinox, with noon at 0°E and sunset at 90°E.
+`--help` lists every option. Times are in Earth days, angles in degrees and speeds in km/h. `--day` is the average time from noon to noon, so for a planet that keeps one face to its sun, give a huge one, such as `1e9`. Day 0 is the northern spring equinox, with noon at 0°E. It's usually sunset at 90°E then. But with a long day on an oval orbit, the sun can go backward for a while, as on Mercury, and be rising there.
 
 To draw seas, write lines of equal length, with `#` for land and `.` or `~` for sea. The drawing is stretched from pole to pole, and from 180°W to 180°E. Without one, `--seed` and `--sea-percent` invent the seas.
 

@@ -50,13 +50,14 @@ pub Options is cli.Cli {
   out as "-o --out FOLDER"
 }
 
-pub table Refusal     | message: Str {
-  too_many_turns      | "the planet turns too many times to work out where its sun is"
-  too_many_steps      | "that takes over 4 billion time steps; use a shorter --duration or a longer --step"
-  start_at_sea        | "--start is at sea"
-  start_in_day        | "--start is in daylight on day 0, when it's noon at 0°E and sunset at 90°E"
-  start_in_night      | "--start is in the night on day 0, when it's noon at 0°E and sunset at 90°E"
-  start_on_other_side | "--start isn't on that --side on day 0, when it's sunset at 90°E and sunrise at 90°W"
+pub table Refusal | message: Str {
+  too_many_turns  | "the planet turns too many times to work out where its sun is"
+  too_many_steps  | "that takes over 4 billion time steps; use a shorter --duration or a longer --step"
+  start_at_sea    | "--start is at sea"
+  start_in_day    | "--start is in daylight on day 0, when it's noon at 0°E, with the sun on the horizon at 90°E and 90°W"
+  start_in_night  | "--start is in the night on day 0, when it's noon at 0°E, with the sun on the horizon at 90°E and 90°W"
+  start_at_dawn   | "--start isn't at dusk on day 0, since the sun is rising there"
+  start_at_dusk   | "--start isn't at dawn on day 0, since the sun isn't rising there"
 }
 
 fn Options.planet(self) -> Planet {
@@ -96,7 +97,9 @@ fn check_start(journey: Journey) {
   match sky.light(place, journey.band) {
     :day => fail Refusal.start_in_day
     :night => fail Refusal.start_in_night
-    :twilight => if not sky.is_on_side(place, journey.side) { fail Refusal.start_on_other_side }
+    :twilight => if not sky.is_on_side(place, journey.side) {
+      fail if journey.side == :dusk { Refusal.start_at_dawn } else { Refusal.start_at_dusk }
+    }
   }
 }
 

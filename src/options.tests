@@ -63,7 +63,7 @@ test "the start has to be a place where the city can stand" {
   at_dusk = Options { ..upright(), start: (1.0, 96.0) }
   expect at_dusk.journey("#").start == Pixel { row: 17, column: 55 }
   expect at_dusk.journey(".") fails Refusal.start_at_sea
-  expect Options { ..at_dusk, side: :dawn }.journey("#") fails Refusal.start_on_other_side
+  expect Options { ..at_dusk, side: :dawn }.journey("#") fails Refusal.start_at_dusk
   expect Options { ..at_dusk, start: (0.0, 0.0) }.journey("#") fails Refusal.start_in_day
   expect Options { ..at_dusk, start: (0.0, 180.0) }.journey("#") fails Refusal.start_in_night
 }
