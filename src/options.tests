@@ -123,3 +123,7 @@ fn sun_height(options: Options, east: F64, time: F64) -> F64 {
 fn is_rising(options: Options, east: F64) -> Bool {
   sun_height(options, east, 1e-4) > sun_height(options, east, -1e-4)
 }
+
+test "a step that already divides the duration is kept" {
+  expect Options { ..upright(), duration: 2.1, step: 0.7 }.journey(none).steps == 3
+}

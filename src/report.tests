@@ -62,3 +62,9 @@ test "a city outruns the twilight if the caution leaves it the speed to" (steps:
   speed_left = speed * F64(100 - (cautioned_percent(outcome) else 0)) / 100.0
   expect outcome.fatal_step() is none or speed_left < twilight_speed
 }
+
+test "three whole years end at the start of the fourth" {
+  var journey = Journey { ..upright_world("#", 1.0), duration: 1095.7266 }
+  journey.planet.year = 365.2422
+  expect date(journey, 144) == "day 1095.73 (year 4, northern spring)"
+}
