@@ -127,3 +127,12 @@ fn is_rising(options: Options, east: F64) -> Bool {
 test "a step that already divides the duration is kept" {
   expect Options { ..upright(), duration: 2.1, step: 0.7 }.journey(none).steps == 3
 }
+
+test "the steps are the fewest that are no longer than the one that's given" (seed: Int) {
+  // Both times are in thousandths of a day, so that the right count is exact.
+  var rng = random.new(seed)
+  step = rng.between(2, 100_000)
+  duration = step * rng.between(1, 100_000) + each(-1, 0, 1)
+  options = Options { ..upright(), duration: F64(duration) / 1000.0, step: F64(step) / 1000.0 }
+  expect options.journey("#").steps == duration.ceil_div(step)
+}

@@ -1,3 +1,5 @@
+import random
+import ./planet { Season }
 import ./route { plan }
 import ./worlds { belt, random_world, upright_world }
 
@@ -67,4 +69,26 @@ test "three whole years end at the start of the fourth" {
   var journey = Journey { ..upright_world("#", 1.0), duration: 1095.7266 }
   journey.planet.year = 365.2422
   expect date(journey, 144) == "day 1095.73 (year 4, northern spring)"
+}
+
+test "on a round orbit, each season begins just on its quarter of the year" (seed: Int) {
+  var rng = random.new(seed)
+  (thousandths, years) = (rng.between(1, 1_000_000), rng.between(1, 50))
+  var journey = Journey {
+    ..upright_world("#", 1.0),
+    duration: F64(years * thousandths) / 1000.0,
+    steps: u32(4 * years),
+  }
+
+  journey.planet.year = F64(thousandths) / 1000.0
+  journey.planet.perihelion = F64(rng.below(361))
+  earlier = Journey { ..journey, duration: journey.duration * (1.0 - 1e-12) }
+  for step in 1..=4 * years {
+    expect date(journey, step).ends_with(year_and_season(step))
+    expect date(earlier, step).ends_with(year_and_season(step - 1))
+  }
+}
+
+fn year_and_season(quarters: Int) -> Text {
+  "(year {quarters / 4 + 1}, northern {Season.all[quarters % 4].name})"
 }
