@@ -1,6 +1,7 @@
 // The outcome in words and numbers.
 import ./grid { Grid, Pixel }
 import ./journey { Journey }
+import ./planet { past_rounding }
 import ./route { Outcome }
 
 // With as many of these decimal places as it needs.
@@ -11,11 +12,12 @@ pub fn number(value: F64, places: Int) -> Text {
 
 pub fn date(journey: Journey, step: Int) -> Text {
   time = journey.time(step)
-  year = number((time / journey.planet.year).floor() + 1.0, 0)
+  year = number((past_rounding(time) / journey.planet.year).floor() + 1.0, 0)
+  season = journey.planet.northern_season(past_rounding(time))
 
   // It has enough decimal places to tell one step from the next.
   places = (-journey.time(1).log10()).ceil().to_int_clamped(2, 100)
-  "day {number(time, places)} (year {year}, northern {journey.planet.northern_season(time).name})"
+  "day {number(time, places)} (year {year}, northern {season.name})"
 }
 
 pub fn place(grid: Grid, pixel: Pixel) -> Text {
