@@ -123,3 +123,14 @@ test "a start on the wrong side is explained when the sun is going backward" wit
     expect run.stderr.contains("the sun is rising") and not run.stderr.contains("sunset at 90°E")
   })
 }
+
+test "a slow city on a small world isn't said to beat its top speed, or to stand still"
+    with scenarios {
+  (world, speed) =
+    each(("--radius 4.3 --speed 0.016", "0.016"), ("--radius 0.1 --speed 0.0004", "0.00036"))
+  with_tool(() => {
+    run = run_command("{on_the_belt} {world} --duration 2 -o out")
+    expect run.stdout.contains("at up to {speed} km/h")
+    expect read_file("out/route.csv") is some(csv) and csv.ends_with(",{speed}\n")
+  })
+}
