@@ -1,6 +1,6 @@
 import ./planet { Planet }
 import ./route { plan }
-import ./worlds { belt, random_world, upright_world }
+import ./worlds { belt, number_after, random_world, shrunken_world, upright_world }
 
 test "the dates are evenly spaced, end with the route, and don't repeat" {
   expect steps_to_show(101, 5) == [0, 25, 50, 75, 100]
@@ -53,4 +53,12 @@ test "the picture repeats the writer's question" {
     "Tilt 12°, eccentricity 0.25, radius 6371 km. In Earth days, noon comes every 30 and a year is 300."
       + " The city can go 55.6 km/h, and needs dusk, with the sun from -10° to 0°."
   )
+}
+
+test "at any scale, the area is within 5%" (seed: Int) {
+  outcome = plan(shrunken_world(seed))
+  places = outcome.reachable.first() else return
+  area = outcome.journey.surface_area() * places.share_of_globe(outcome.journey.land.grid)
+  said = number_after(dated_scene(outcome, [0], 0).detail, "anywhere in ")
+  expect (said - area).abs() <= 0.05 * area
 }

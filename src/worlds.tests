@@ -62,3 +62,21 @@ pub fn random_world(seed: Int) -> Journey {
 
   journey
 }
+
+// The same, with its distances and its times each shrunk by up to a billion.
+pub fn shrunken_world(seed: Int) -> Journey {
+  var rng = random.new(~seed), journey = random_world(seed)
+  (space, time) = (1e-9.pow(rng.float()), 1e-9.pow(rng.float()))
+  journey.radius *= space
+  journey.speed *= space / time
+  journey.duration *= time
+  journey.planet.day *= time
+  journey.planet.year *= time
+  journey
+}
+
+// The number that comes just after these words.
+pub fn number_after(text: Str, words: Str) -> F64 {
+  rest = text.cut_text(words).1 else panic("the text has those words")
+  rest.cut(' ').0.replace(",", "").to_float() else panic("a number follows")
+}
