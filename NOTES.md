@@ -19,6 +19,8 @@
 - `--start` goes to the center of its pixel, and is refused if the city can't stand there on day 0.
 - Time steps are equal, and divide the duration. Without `--step`, the sun moves at most half of the band or 10° in one, whichever is less, and the city at most 12 pixels' height. Above width 720, that 12 is multiplied by √(width / 720).
 - Of the routes that last longest, the one shown favors short moves and the middle of the band, and ends at dusk and near the equator if it can. It needn't be the shortest.
+- A small figure gets enough decimal places for two digits. A speed that would round to more than the city's top speed is given as that top speed.
+- A date that's just on the start of a year or a season is in the new one.
 - When all routes end, the maps and the route are still saved, up to the last step that has one.
 - The caution about pixels is the last one printed, and is also above the verdict in maps.svg. A city with a speed of 0, or with nowhere to stand on day 0, doesn't get it.
 - A run replaces the two files in its folder, and runs that share a folder take turns to save. One that fails or is killed while it saves may leave route.csv empty.

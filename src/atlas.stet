@@ -120,7 +120,7 @@ fn dated_scene(outcome: Outcome, steps: [Int], index: Int) -> Scene {
 
   height = number(sky.sun_height(grid.center(city)), 1)
   heading = if sky.is_on_side(grid.center(city), :dusk) { "sinking" } else { "rising" }
-  area = number(journey.surface_area() * outcome.reachable[step].share_of_globe(grid), 0)
+  area = report.measure(journey.surface_area() * outcome.reachable[step].share_of_globe(grid), 0)
   scene.detail =
     "The city is at {report.place(grid, city)}, with the sun at {height}° and {heading}."
       + " It could be anywhere in {area.with_commas()} km²."

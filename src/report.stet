@@ -10,6 +10,21 @@ pub fn number(value: F64, places: Int) -> Text {
   if text == "-0" { "0" } else { text }
 }
 
+// These decimal places, or more if a value of this size needs them to show two digits.
+fn places_for(size: F64, places: Int) -> Int {
+  (1.0 - size.log10().floor()).to_int_clamped(places, 100)
+}
+
+// For a time, a length or an area, which can be of any size.
+pub fn measure(value: F64, places: Int) -> Text { number(value, places_for(value, places)) }
+
+// Rounding mustn't take a move's speed above the city's.
+fn move_speed(journey: Journey, km: F64, places: Int) -> Text {
+  text = measure(km / journey.step_hours(), places)
+  rounded = text.to_float() else panic("a measure is a number")
+  if rounded > journey.speed { journey.speed.without_exponent() } else { text }
+}
+
 pub fn date(journey: Journey, step: Int) -> Text {
   time = journey.time(step)
   year = number((past_rounding(time) / journey.planet.year).floor() + 1.0, 0)
@@ -46,10 +61,10 @@ pub fn itinerary(outcome: Outcome) -> Text? {
   first = place(grid, try outcome.route.first())
   last = place(grid, try outcome.route.last())
   moves = List.filled_by(outcome.route.size, step => outcome.km_to(step))
-  top_speed = (try moves.max_by(km => km)) / outcome.journey.step_hours()
+  top_speed = move_speed(outcome.journey, try moves.max_by(km => km), 2)
   which = if outcome.fatal_step() is none { "One route" } else { "One of the last routes" }
-  length = number(moves.sum(), 0).with_commas()
-  "{which} goes {length} km from {first} to {last}, at up to {number(top_speed, 2)} km/h."
+  length = measure(moves.sum(), 0).with_commas()
+  "{which} goes {length} km from {first} to {last}, at up to {top_speed} km/h."
 }
 
 // None unless the twilight left a moving city behind. A move has to end at a pixel's center that's
@@ -83,8 +98,8 @@ pub fn summary(outcome: Outcome) -> Text {
   journey = outcome.journey
   var lines: List<Text> = [verdict(outcome)]
   if itinerary(outcome) is some(line) { lines.push(line) }
-  (hours, km) = (number(journey.step_hours(), 2), number(journey.step_km(), 1))
-  pixel = number(journey.pixel_km(), 1)
+  (hours, km) = (measure(journey.step_hours(), 2), measure(journey.step_km(), 1))
+  pixel = measure(journey.pixel_km(), 1)
   lines.push("In each step of {hours} hours, the city can go {km} km. A pixel is {pixel} km tall.")
   lines.append(cautions(outcome))
   lines.join("\n")
@@ -97,12 +112,12 @@ pub fn route_csv(outcome: Outcome) -> Text {
   for step, pixel in outcome.route {
     sky = journey.sky(step)
     cells: List<Text> = [
-      number(journey.time(step), 6),
+      number(journey.time(step), places_for(journey.time(1), 6)),
       number(grid.latitude(pixel.row).to_degrees(), 6),
       number(grid.longitude(pixel.column).to_degrees(), 6),
       number(sky.sun_height(grid.center(pixel)), 3),
       if sky.is_on_side(grid.center(pixel), :dusk) { "dusk" } else { "dawn" },
-      number(outcome.km_to(step) / journey.step_hours(), 3),
+      move_speed(journey, outcome.km_to(step), 3),
     ]
     csv.add("{cells.join(",")}\n")
   }
