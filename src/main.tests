@@ -134,3 +134,10 @@ test "a slow city on a small world isn't said to beat its top speed, or to stand
     expect read_file("out/route.csv") is some(csv) and csv.ends_with(",{speed}\n")
   })
 }
+
+test "the help gives the true least number of maps" with scenarios {
+  with_tool(() => {
+    expect run_command("--maps 0").exit_code == 2
+    expect run_command("--help").stdout.contains("how many dates to draw (at least 1)")
+  })
+}
