@@ -46,8 +46,10 @@ data Scene {
   markers: List<Marker>,
 }
 
+pub type MapCount = Int where it >= 1, "must be 1 or more"
+
 // Evenly spaced, and ending with the last step that has a route.
-fn steps_to_show(route_size: Size, maps: Size) -> List<Int> {
+fn steps_to_show(route_size: Size, maps: MapCount) -> List<Int> {
   last = max(route_size - 1, 0)
   count = min(maps, last + 1)
   List.filled_by(count, index => if count == 1 { last } else { index * last / (count - 1) })
@@ -238,7 +240,7 @@ const style: Html = """
   </style>
   """
 
-pub fn draw(outcome: Outcome, maps: Size) -> Text {
+pub fn draw(outcome: Outcome, maps: MapCount) -> Text {
   journey = outcome.journey
   steps = steps_to_show(outcome.route.size, maps)
   var rows = List<Html>()

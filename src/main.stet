@@ -2,7 +2,7 @@
 import cli
 import io
 import system
-import ./atlas
+import ./atlas { MapCount }
 import ./journey { Journey }
 import ./land { DrawingError }
 import ./options { Options, Refusal }
@@ -22,7 +22,7 @@ fn would_replace_drawing(options: Options, folder: Path) -> Bool {
     or io.is_same_file(drawing.path(), "{folder}/maps.svg")
 }
 
-fn save(outcome: Outcome, maps: Size, folder: Path) {
+fn save(outcome: Outcome, maps: MapCount, folder: Path) {
   (csv, svg) = (report.route_csv(outcome), atlas.draw(outcome, maps))
   io.make_folders(folder)
   _lock = io.lock("{folder}/")

@@ -1,5 +1,6 @@
 // The command line, and the journey that it describes.
 import cli
+import ./atlas { MapCount }
 import ./grid { Grid, Width }
 import ./journey { Journey, Speed, StepCount }
 import ./land { Land, Percent }
@@ -8,7 +9,6 @@ import ./planet { Eccentricity, OrbitAngle, Planet, Positive, Tilt, past_roundin
 
 pub type Latitude = F64 where -90.0 <= it <= 90.0, "needs a latitude from -90 to 90"
 pub type Longitude = F64 where -180.0 <= it <= 180.0, "needs a longitude from -180 to 180"
-pub type MapCount = Size where it > 0, "must be 1 or more"
 
 // Maps day, twilight and night on an invented planet, and finds a route for a city that has to stay
 // in the twilight. DAYS are Earth days.
@@ -29,7 +29,7 @@ pub data Options {
   duration: Positive?,  // how long the city has to last, if not one orbit
   step: Positive?,  // the longest time step, if not one that suits the sun and the city
   width: Width = 720,  // the map's width
-  maps: MapCount = 9,  // how many dates to draw
+  maps: MapCount = 9,  // how many dates to draw (at least 1)
   out: cli.File?,  // the folder to write to, if not twilight-maps
 } where band.0 < band.1, "--band needs the lower height first"
 
