@@ -95,6 +95,11 @@ fn leg_stops(outcome: Outcome, steps: [Int], index: Int) -> [Pixel] {
 fn dated_scene(outcome: Outcome, steps: [Int], index: Int) -> Scene {
   require 0 <= index < steps.size, steps[index] >= 0
 
+  // The light is that of its own date, and only the gold lies over it.
+  spec light = light_layers(outcome.journey, outcome.journey.sky(steps[index]))
+  claim result.layers.size == light.size + (if steps[index] < outcome.route.size { 1 } else { 0 })
+  claim every at in 0..light.size { result.layers[at] == light[at] }
+
   // The top layer is gold just where the city could be on that date, and the marker is at its stop.
   claim if steps[index] < outcome.route.size {
     result.layers.last() is some(top) and top.paint == :reachable and every pixel: Pixel {

@@ -14,9 +14,13 @@ pub type Height = F64 where -90.0 <= it <= 90.0, "must be from -90 to 90"
 // The heights of the sun that count as twilight. Both ends are included.
 pub type Band { pub readonly low: Height, pub readonly high: Height, low_sine: F64, high_sine: F64 }
   where low_sine <= high_sine
+  claim identical(@low_sine, @low.to_radians().sin())
+  claim identical(@high_sine, @high.to_radians().sin())
 
 pub fn Band.new(low: Height, high: Height) -> Band {
   require low < high
+
+  claim result.low == low and result.high == high
 
   Band { low, high, low_sine: low.to_radians().sin(), high_sine: high.to_radians().sin() }
 }
@@ -55,7 +59,13 @@ fn Sky.sine(self, place: Direction) -> Sine { @sun.dot(place).clamp(-1.0, 1.0) }
 // In degrees.
 pub fn Sky.sun_height(self, place: Direction) -> F64 { @sine(place).asin().to_degrees() }
 
-pub fn Sky.light(self, place: Direction, band: Band) -> Light { band.light(@sine(place)) }
+pub fn Sky.light(self, place: Direction, band: Band) -> Light {
+  // A place's light goes by the heights that the writer chose.
+  claim (result == :day) == (@sine(place) > band.high.to_radians().sin())
+  claim (result == :night) == (@sine(place) < band.low.to_radians().sin())
+
+  band.light(@sine(place))
+}
 
 pub fn Sky.is_on_side(self, place: Direction, side: Side) -> Bool {
   match side {

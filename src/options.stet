@@ -106,6 +106,24 @@ fn check_start(journey: Journey) {
 
 // `drawing` is what the file of seas holds.
 pub fn Options.journey(self, drawing: Str?) -> Journey {
+  // The search is given the planet and the city that the writer asked about.
+  claim if succeeds {
+    result.planet.tilt == @tilt
+      and result.planet.day == @day
+      and result.planet.year == @year
+      and result.planet.eccentricity == @eccentricity
+      and result.planet.perihelion == @perihelion
+      and result.radius == @radius
+  }
+
+  claim if succeeds {
+    result.speed == @speed
+      and (result.band.low, result.band.high) == @band
+      and result.side == @side
+      and result.duration == (@duration else @year)
+      and (result.start is none) == (@start is none)
+  }
+
   planet = @planet()
   duration = @duration else @year
   if not planet.can_follow_sun(duration) { fail Refusal.too_many_turns }

@@ -90,6 +90,8 @@ fn cautions(outcome: Outcome) -> List<Text> {
 }
 
 pub fn summary(outcome: Outcome) -> Text {
+  claim result.starts_with(verdict(outcome))
+
   // A moving city that sets out and doesn't last is always cautioned about the pixels.
   claim if outcome.journey.speed > 0.0 and 0 < outcome.route.size <= outcome.journey.steps {
     result.ends_with("% of its speed. Try a larger --width.")
