@@ -17,6 +17,7 @@ PIXELS = [(row, column) for row in range(WIDTH // 2) for column in range(WIDTH)]
 PAINTS = ["day land", "day sea", "twilight land", "twilight sea", "night land", "night sea", "gold"]
 LEGEND = ["Day", "at sea", "Twilight", "at sea", "Night", "at sea", "Twilight that the city could have reached"]
 SIZES = {"flat": (720, 360), "North": (360, 360), "South": (360, 360)}
+LINE_WIDTH = 2.2
 
 
 def project(view, place):
@@ -95,7 +96,7 @@ def check_leg(view, path, stops):
         for start, end in these:
             for point in [start, end, ((start[0] + end[0]) / 2, (start[1] + end[1]) / 2)]:
                 if is_visible(view, point):
-                    assert any(distance_to(point, other) < 1.1 for other in those), (view, point)
+                    assert any(distance_to(point, other) < LINE_WIDTH / 2 for other in those), (view, point)
 
 
 def check_markers(view, drawing, markers):
@@ -131,6 +132,24 @@ def check_layout(page, rows):
             assert left + x >= right
             right, bottom = left + x + width, top + y + height
         assert right <= float(page.get("width")) and bottom <= float(page.get("height"))
+
+
+def check_style(page):
+    """The other checks take for granted how a browser fills, strokes and clips the paths."""
+    rules = defaultdict(dict)
+    for selectors, body in re.findall(r"(.+?) \{ (.+?) }", page.findtext("{*}style")):
+        for selector in selectors.split(", "):
+            rules[selector].update(setting.split(": ") for setting in body.split("; "))
+
+    # A color in the stylesheet would override each path's own.
+    assert rules[".area"] == {"fill-rule": "evenodd", "shape-rendering": "crispEdges"}, rules
+    assert "stroke" not in rules[".leg"] and float(rules[".leg"]["stroke-width"]) == LINE_WIDTH, rules
+    assert all(rules[line]["fill"] == "none" for line in [".leg", ".halo", ".graticule"]), rules
+    assert rules[".city circle"]["fill"] != rules[".city text"]["fill"], rules
+    assert page.find("{*}rect").get("fill") not in [rules["text"]["fill"], rules[".detail"]["fill"]], rules
+
+    clips = {clip.get("id"): clip[0].attrib for clip in page.findall("{*}clipPath")}
+    assert clips == {"flat": dict(width="720", height="360"), "polar": dict(cx="180", cy="180", r="180")}, clips
 
 
 def ground(pixel):
@@ -181,6 +200,7 @@ def check(verdict, **options):
 
     overview, *dates = page.findall("{*}g")
     check_layout(page, [overview, *dates])
+    check_style(page)
     maps, last = options["maps"], len(route) - 1
     steps = [last] if maps == 1 else [index * last // (maps - 1) for index in range(maps)]
     legs = [route[since : step + 1] for since, step in zip([0] + steps, steps)]
