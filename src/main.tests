@@ -1,4 +1,5 @@
 // These tests run the real main on a simulated machine.
+import random
 import server/scenarios { check_concurrent, main_host, read_file, run_command, write_file }
 import ./worlds { belt }
 
@@ -139,5 +140,44 @@ test "the help gives the true least number of maps" with scenarios {
   with_tool(() => {
     expect run_command("--maps 0").exit_code == 2
     expect run_command("--help").stdout.contains("how many dates to draw (at least 1)")
+  })
+}
+
+test "at the edges of every option, a run is refused or gives numbers" (seed: Int) with scenarios {
+  var rng = random.new(seed)
+  sizes = "1e-100,1e-9,7.7,360,1e9,1e100"
+  edges = [
+    ("tilt", "0,5e-324,90,90.0000001,180"),
+    ("day", sizes),
+    ("year", sizes),
+    ("eccentricity", "0,5e-324,0.5,0.9999999999999999"),
+    ("perihelion", "0,90,180,360"),
+    ("radius", sizes),
+    ("speed", "0,5e-324,16,1e100"),
+    ("band", "-90 90,-40 0,0 5e-324,89.9999999 90,-90 -89.9999999"),
+    ("side", "dusk,dawn,either"),
+    ("duration", "1e-100 --step 1e100,1e-9 --step 2e-10,360 --step 90,1e100 --step 3e99"),
+    ("width", "4,6,10"),
+    ("maps", "1,9223372036854775807"),
+  ]
+  var arguments = "--seas land -o out"
+  for (name, values) in edges {
+    choices = values.split(',').list()
+    arguments.add(" --{name} {choices[rng.below(choices.size)]}")
+  }
+
+  with_tool(() => {
+    write_file("land", "###.")
+    run = run_command(arguments)
+    if run.exit_code == 2 {
+      expect run.stderr.contains("turns too many times")
+      return
+    }
+
+    expect run.exit_code == 0
+    (some(csv), some(svg)) = saved_files() else panic("both files are saved")
+    for text in [run.stdout, csv, svg] {
+      expect not text.contains("NaN") and not text.lower_ascii().contains("inf")
+    }
   })
 }
