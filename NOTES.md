@@ -1,5 +1,11 @@
 # Notes
 
+## Open questions
+- **May a fast city dash from dusk to dawn between two steps?** The spec asks for twilight only at each step, so it may, and gets no caution. On an equatorial belt that's cut by a strait, a city of 500 km/h survives with `--step 2` by crossing the whole day or night in one move. Without `--step`, its routes end on day 88. Such a move could be cautioned, or forbidden.
+- **Is an invented sea what the map shows, or what the finest map would show?** It's taken as what the map shows, where a pixel is land if its center is. So with `--seed 11`, one move has 80 km that are water at width 5760. Counting a pixel with any sea in it as sea, as for a drawing, would end that, but would change every seed's coasts and routes.
+- **Should "no land is in the chosen twilight" come with a caution?** It means that no land pixel's center is, so it's also said when the band is narrower than a pixel and falls between them, as with `--band -0.2 0` on an equatorial belt. The caution about pixels was asked for only after day 0.
+- **Should maps.svg have the caution about long steps?** Only the summary has it, so the picture can say that a city survives when the twilight swept over it between steps.
+
 ## Rules that must always hold
 1. At every time step, my city is on land.
 2. At every time step, my city is inside the band of twilight that I chose.
@@ -25,5 +31,5 @@
 - The caution about pixels is the last one printed, and is also above the verdict in maps.svg. A city with a speed of 0, or with nowhere to stand on day 0, doesn't get it.
 - A run replaces the two files in its folder, and runs that share a folder take turns to save. One that fails or is killed while it saves may leave route.csv empty.
 - A run is refused if either file is its own `--seas`.
-- The exit code is 0 for either verdict, 2 for bad input, and 3 if a file can't be saved.
+- The exit code is 0 for either verdict, 2 for bad input, and 3 if a file can't be saved. If the files are saved but the summary can't be printed, it's 101, or 141 for a closed pipe.
 - Input is refused if it needs over 4 billion steps, or over 10 billion of the planet's days and years together, since the numbers wouldn't hold them.

@@ -26,7 +26,7 @@ To draw seas, write lines of equal length, with `#` for land and `.` or `~` for 
 ## How exact it is
 The city moves between the centers of pixels, along great circles that touch no sea. So the verdict is for that map and those time steps.
 
-**"The city survives"** comes with a route that never exceeds the city's speed. But the sun's height is checked only at each step, so the city may stray from the band in between. And an invented sea that's narrower than a pixel can be missed.
+**"The city survives"** comes with a route that never exceeds the city's speed. But the sun's height is checked only at each step, so the city may stray from the band in between. With a long `--step`, a fast one can even cross from dusk to dawn. And an invented sea that's narrower than a pixel can be missed.
 
 **"All routes end"** may come too soon, or be said of a city that could really last. A move has to end at a pixel's center, which can cost a share of the city's speed: up to √2 times a pixel's height, over the distance that the city can go in one step. Whenever a moving city's routes end after day 0, a caution in the summary and on the maps gives that share. Without `--step`, it's 12% or more at widths up to 720, and much more for a slow city under a fast sun. It counts only the speed that's lost on open land. A city can also be stopped by a neck of land or a band that's narrower than a pixel, or by a coast that bends within one move.
 
@@ -34,21 +34,22 @@ The city moves between the centers of pixels, along great circles that touch no 
 
 There's also a quicker check. Raise `--speed` until, less the share in its caution, it's still above your city's. If all routes still end, lost speed isn't what ends them.
 
-On four cores the default takes about a second. `--width 4320` takes about a minute, and a year of 24-hour days at 900 km/h about 20 seconds. A very fast city or sun needs many steps, and takes longer in proportion.
+On four cores the default takes about a second. `--width 4320` takes about a minute, and a year of 24-hour days at 900 km/h about 20 seconds. A very fast city or sun needs many steps, and takes longer in proportion. A long `--step` is slow on a fine map: `--step 10` takes 2 seconds at width 720, and 30 at 1440.
 
 ## What's proved and what's tested
 A route *keeps the rules* if it begins at `--start` when that's given, each stop is on land and in the chosen twilight, and each move is within the city's speed and touches no sea.
 
 **Proved**
+- The search gets the planet, radius, speed, band, side and duration that the options hold.
 - The route that's found keeps the rules, and no route that keeps them lasts longer.
-- "The city survives" is said only if that route lasts to the end. "All routes end" names the first step that no route gets to.
+- The summary begins with the verdict. "The city survives" is said only if that route lasts to the end. "All routes end" names the first step that no route gets to.
 - The gold for each date is exactly the pixels where some route that keeps the rules can be on that date, and that date's marker is at the route's stop.
 - The search's table of moves has every move that's within the city's speed, and no other. The columns between two pixels are counted the shorter way around, even across the map's edge.
-- Each height of the sun is exactly one of day (above the band), twilight (in it) and night (below it). For each date, each pixel is in exactly one layer of light, which is the one for its light and its ground.
+- Each height of the sun is exactly one of day (above the band), twilight (in it) and night (below it), going by the sines of the band's two ends. For each date, each pixel is in exactly one layer of light, which is the one for its light on that date and its ground.
 - When a moving city's routes end after day 0, the summary ends with the caution about pixels.
 
 **Where the proofs stop**
-- They take as given where the sun is and whether it's rising, which pixels are land, the formulas for a move's length and for the distance that the city can go in a step, and the test for water along a move. Those use sines, or come from the input, and are only tested.
+- They take as given the time of each step, where the sun is, its height at a pixel and whether it's rising, which pixels are land, which pixel `--start` is in, the formulas for a move's length and for the distance that the city can go in a step, and the test for water along a move. Those use sines, or come from the input, and are only tested.
 - They end at the route, the layers and the markers. Writing those as SVG and CSV, and a step as a date, is only tested.
 - They're about runs that finish. Picking the route is proved to find a stop at each step, but the program as a whole isn't proved never to panic. The route isn't checked again at run time.
 
@@ -58,8 +59,10 @@ A route *keeps the rules* if it begins at `--start` when that's given, each stop
 - Water along a move, against walking the arc in small steps on grids up to 60 pixels wide, and that a pixel is sea just if some drawn sea overlaps it.
 - The search as a whole, against trying every move on 400 small planets.
 - The share in the caution about pixels, and its copy on the maps. That a city on the equator survives if it outruns the twilight by more than that share, and that four times the width at least halves it.
+- That a kill, a failing disk or a second run never leaves a route beside another run's picture.
+- That extreme options don't crash a run.
 - Reading the options, which of the longest routes is shown, and all else that's printed or saved.
 
 Two scripts check the saved files against test/model.py, which has its own sun, its own test for water and its own search:
 - test/routes.py checks every stop and move in route.csv, and each pixel of the last flat map, at widths 720 and 1440. Its journeys include `--side`, `--start` and a tilt over 90°.
-- test/pictures.py reads every row of maps.svg in all three views, at width 120. It checks the color of each pixel against the legend, including the gold, and the route's line, the markers and the captions.
+- test/pictures.py reads every row of maps.svg in all three views, at width 120. It checks the color of each pixel against the legend, including the gold, and the route's line, the markers, the captions and the stylesheet.
