@@ -4,11 +4,17 @@ import server/scenarios { check_concurrent, main_host, read_file, run_command, w
 import ./worlds { belt }
 
 fn with_tool(scene: fn()) {
-  drawing = belt("#")
-  scenarios.run(main, autostart: false, files: [("belt", drawing), ("ragged", "##\n#\n")], scene)
+  sea = "............\n".repeat(4)
+  scenarios.run(
+    main,
+    autostart: false,
+    files: [("belt", belt("#")), ("strait", "{sea}###########.\n{sea}"), ("ragged", "##\n#\n")],
+    scene,
+  )
 }
 
 const on_the_belt = "--seas belt --width 72 --tilt 0 --eccentricity 0 --day 72 --step 1 --band -5 0"
+const by_the_strait = "--seas strait --tilt 0 --eccentricity 0"
 const csv_header = "day,latitude,longitude,sun_height,side,km_per_hour\n"
 
 test "a city that keeps pace has its route saved" with scenarios {
@@ -179,5 +185,58 @@ test "at the edges of every option, a run is refused or gives numbers" (seed: In
     for text in [run.stdout, csv, svg] {
       expect not text.contains("NaN") and not text.lower_ascii().contains("inf")
     }
+  })
+}
+
+test "a city that survives by driving through noon is cautioned" with scenarios {
+  with_tool(() => {
+    expect run_command("{by_the_strait} --speed 500 --step 2 --width 180").stdout == """
+      The city survives to day 360 (year 2, northern spring).
+      One route goes 222,429 km from 3°S 95°E to 1°N 97°E, at up to 412.35 km/h.
+      In each step of 48 hours, the city can go 24000 km. A pixel is 222.4 km tall.
+      Caution: halfway through a move, this route is 89° outside the band. Try a shorter --step.
+      Saved maps.svg and route.csv in twilight-maps.
+
+      """
+  })
+}
+
+test "a city that the sun laps in each step is told how far it's out of the band" with scenarios {
+  with_tool(() => {
+    expect run_command("--day 1 --step 1").stdout == """
+      The city survives to day 360 (year 2, northern spring).
+      One route goes 10,652 km from 63.25°S 103.25°E to 42.25°S 98.25°E, at up to 3.15 km/h.
+      In each step of 24 hours, the city can go 384 km. A pixel is 55.6 km tall.
+      Caution: the sun can cross the whole band between two steps. Try a shorter --step.
+      Caution: halfway through a move, this route is 40° outside the band. Try a shorter --step.
+      Saved maps.svg and route.csv in twilight-maps.
+
+      """
+  })
+}
+
+test "a fast city that cuts a corner of the twilight is cautioned" with scenarios {
+  with_tool(() => {
+    expect run_command("--speed 300 --step 2 --width 180").stdout == """
+      The city survives to day 360 (year 2, northern spring).
+      One route goes 123,381 km from 49°S 97°E to 43°S 99°E, at up to 291.51 km/h.
+      In each step of 48 hours, the city can go 14400 km. A pixel is 222.4 km tall.
+      Caution: halfway through a move, this route is 10° outside the band. Try a shorter --step.
+      Saved maps.svg and route.csv in twilight-maps.
+
+      """
+  })
+}
+
+test "a route that keeps near the band between long steps isn't said to leave it" with scenarios {
+  with_tool(() => {
+    expect run_command("--step 9 --width 360").stdout == """
+      The city survives to day 360 (year 2, northern spring).
+      One route goes 74,869 km from 73.5°S 116.5°W to 42.5°S 98.5°E, at up to 15.95 km/h.
+      In each step of 216 hours, the city can go 3456 km. A pixel is 111.2 km tall.
+      Caution: the sun can cross the whole band between two steps. Try a shorter --step.
+      Saved maps.svg and route.csv in twilight-maps.
+
+      """
   })
 }
