@@ -1,4 +1,6 @@
 import random
+import ./grid { Direction, direction }
+import ./light { Band }
 import ./planet { Season }
 import ./route { plan }
 import ./worlds { belt, number_after, random_world, shrunken_world, upright_world }
@@ -122,3 +124,54 @@ test "at any scale, each figure is within 5%, and no speed is above the city's" 
 }
 
 fn is_close(said: F64, exact: F64) -> Bool { (said - exact).abs() <= 0.05 * exact }
+
+const halfway_words = "Caution: halfway through a move, this route is "
+
+// How far outside the band the summary says that the route goes, in degrees.
+fn cautioned_degrees(outcome: Outcome) -> Int? {
+  text = summary(outcome)
+  rest = try text.cut_text(halfway_words).1
+  rest.cut_text("°").0.to_int()
+}
+
+// Sets out toward `to`, or due north if every way is as good, and goes half of the distance.
+fn walk_halfway(from: Direction, to: Direction) -> Direction {
+  sine = from.cross(to).length()
+  goal = if sine < 1e-9 { direction(90.0.to_radians(), 0.0) } else { to }
+  heading = from.cross(goal).cross(from).normalize() else panic("no pixel's center is a pole")
+  half = sine.atan2(from.dot(to)) / 2.0
+  from.scale(half.cos()) + heading.scale(half.sin())
+}
+
+test "just the routes that are over 1° outside the band halfway are told the worst" (seed: Int) {
+  world = random_world(seed)
+  journey = Journey { ..world, speed: each(world.speed, 0.0, 1e100), steps: each(1, 10, 60) }
+  grid = journey.land.grid
+  outcome = plan(journey)
+  var worst = 0.0
+  for step in 1..outcome.route.size {
+    place = walk_halfway(grid.center(outcome.route[step - 1]), grid.center(outcome.route[step]))
+    sun = journey.planet.sun(journey.duration * (F64(step) - 0.5) / F64(journey.steps))
+    height = 90.0 - sun.dot(place).acos().to_degrees()
+    worst = max(worst, (height - height.clamp(journey.band.low, journey.band.high)).abs())
+  }
+
+  expect cautioned_degrees(outcome) == if worst > 1.0 { worst.round().to_int() } else { none }
+}
+
+// The city stands by the pole for one step of a whole day, so the sun is at 2.498° at its noon and
+// -2.498° at its midnight.
+test "the limit of 1° is sharp, above the band and below it, for a city that stays put" {
+  (edge, degrees): (F64, Int?) = each((1.5, none), (1.49, 1), (1.0, 1), (0.99, 2))
+  (column, band): (u16, Band) = each((0, Band(-5.0, edge)), (36, Band(-edge, 5.0)))
+  journey = Journey {
+    ..upright_world("#", 0.0),
+    band,
+    side: :either,
+    start: Pixel { row: 0, column },
+    duration: 30.0,
+    steps: 1,
+  }
+
+  expect cautioned_degrees(plan(journey)) == degrees
+}

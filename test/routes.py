@@ -55,6 +55,13 @@ def check_move(options, step_days, before, stop):
         assert is_land(along(before.place, stop.place, part / 50)), stop
 
 
+def check_halfway_caution(options, summary, moves):
+    heights = [sun_height(options, (a.day + b.day) / 2, along(a.place, b.place, 0.5)) for a, b in moves]
+    worst = max(max(heights) - HIGH, LOW - min(heights))
+    caution = f"Caution: halfway through a move, this route is {worst:.0f}° outside the band. Try a shorter --step."
+    assert [line for line in summary if "halfway" in line] == ([caution] if worst > 1 else []), (worst, summary)
+
+
 def check(verdict, **options):
     """Returns how many times the route crosses the map's edge."""
     summary, route = run(options)
@@ -73,6 +80,7 @@ def check(verdict, **options):
     moves = list(zip(route, route[1:]))
     for before, stop in moves:
         check_move(options, step_days, before, stop)
+    check_halfway_caution(options, summary, moves)
 
     assert (route[-1].day == YEAR) == (verdict == "The city survives"), summary
     date = route[-1].day if route[-1].day == YEAR else len(route) * step_days
@@ -91,3 +99,7 @@ check("All routes end", **OVAL, speed=3)
 check("The city survives", **OVAL, speed=22, side="dusk", start=(10.2, 96.3))
 check("The city survives", **TIPPED_OVER, speed=22, side="dawn", start=(-33.1, -98.9))
 check("All routes end", **TIPPED_OVER, speed=7, side="dusk")
+
+# These two leave the band between their long steps.
+check("The city survives", **OVAL, speed=300, step=10, width=240)
+check("The city survives", **dict(TIPPED_OVER, day=3), speed=22, step=3, width=240)
