@@ -1,7 +1,6 @@
 # Notes
 
 ## Open questions
-- **May a fast city dash from dusk to dawn between two steps?** The spec asks for twilight only at each step, so it may, and gets no caution. On an equatorial belt that's cut by a strait, a city of 500 km/h survives with `--step 2` by crossing the whole day or night in one move. Without `--step`, its routes end on day 88. Such a move could be cautioned, or forbidden.
 - **Is an invented sea what the map shows, or what the finest map would show?** It's taken as what the map shows, where a pixel is land if its center is. So with `--seed 11`, one move has 80 km that are water at width 5760. Counting a pixel with any sea in it as sea, as for a drawing, would end that, but would change every seed's coasts and routes.
 - **Should "no land is in the chosen twilight" come with a caution?** It means that no land pixel's center is, so it's also said when the band is narrower than a pixel and falls between them, as with `--band -0.2 0` on an equatorial belt. The caution about pixels was asked for only after day 0.
 - **Should maps.svg have the caution about long steps?** Only the summary has it, so the picture can say that a city survives when the twilight swept over it between steps.
@@ -16,12 +15,14 @@
 7. I'm never told that the twilight left my moving city behind without being told how much speed the pixels may have cost it.
 8. A finer map brings my city closer to its true speed. Without `--step`, from width 720 up, four times the width at least halves the share that the pixels may cost (before its cap of 100%), and doesn't lengthen the steps.
 9. A route in route.csv is always the one in the maps.svg beside it.
+10. If my route is more than 1° outside the band halfway through a move, I'm told.
 
 ## Other rules
 - Dawn counts as twilight unless `--side dusk` is given, which keeps the city where the sun isn't rising.
 - Without `--duration`, the city has to last one orbit. Surviving that doesn't mean surviving for ever.
 - A pixel's light is that of its center, with no refraction. Both ends of the band are twilight.
 - A pixel with any drawn sea in it is sea. A move can't touch even the corner of one.
+- A move between opposite points of the globe goes by the north pole, both for water and for its halfway point.
 - `--start` goes to the center of its pixel, and is refused if the city can't stand there on day 0.
 - Time steps are equal, and divide the duration. Without `--step`, the sun moves at most half of the band or 10° in one, whichever is less, and the city at most 12 pixels' height. Above width 720, that 12 is multiplied by √(width / 720).
 - Of the routes that last longest, the one shown favors short moves and the middle of the band, and ends at dusk and near the equator if it can. It needn't be the shortest.

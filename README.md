@@ -26,13 +26,18 @@ To draw seas, write lines of equal length, with `#` for land and `.` or `~` for 
 ## How exact it is
 The city moves between the centers of pixels, along great circles that touch no sea. So the verdict is for that map and those time steps.
 
-**"The city survives"** comes with a route that never exceeds the city's speed. But the sun's height is checked only at each step, so the city may stray from the band in between. With a long `--step`, a fast one can even cross from dusk to dawn. And an invented sea that's narrower than a pixel can be missed.
+**"The city survives"** comes with a route that never exceeds the city's speed. But the city has to be in the band only at each step, so it may stray in between. With a long `--step`, a fast one can even cross from dusk to dawn. And an invented sea that's narrower than a pixel can be missed.
 
 **"All routes end"** may come too soon, or be said of a city that could really last. A move has to end at a pixel's center, which can cost a share of the city's speed: up to √2 times a pixel's height, over the distance that the city can go in one step. Whenever a moving city's routes end after day 0, a caution in the summary and on the maps gives that share. Without `--step`, it's 12% or more at widths up to 720, and much more for a slow city under a fast sun. It counts only the speed that's lost on open land. A city can also be stopped by a neck of land or a band that's narrower than a pixel, or by a coast that bends within one move.
 
 **To settle a close call,** leave out `--step` and try four times the width: 2880, and then 11520. From 720 up, each such try at least halves the share (though the caution shows 100% at most), and never lengthens the steps. A small rise in width can go either way, and the same verdict at two widths confirms nothing while the city's lead is less than the share. Where twilight moves at 13.9 km/h, a city of 14.6 km/h is left behind at width 720 and survives at 2880. One of 14.2 km/h is left behind at both, and survives at 11520.
 
 There's also a quicker check. Raise `--speed` until, less the share in its caution, it's still above your city's. If all routes still end, lost speed isn't what ends them.
+
+**Cautions** say when a verdict may come from the steps or the pixels, and not from the planet. They come in this order:
+- *The sun can cross the whole band between two steps,* at its top rate.
+- *Halfway through a move, the route is outside the band* by more than 1°, with either verdict. The figure is the worst one, to the nearest degree. Staying put counts as a move, and `--side` plays no part. Only the halfway points of the route that's shown are looked at, so it can stray at other moments with no caution.
+- *Whole pixels may cost the city speed,* as above.
 
 On four cores the default takes about a second. `--width 4320` takes about a minute, and a year of 24-hour days at 900 km/h about 20 seconds. A very fast city or sun needs many steps, and takes longer in proportion. A long `--step` is slow on a fine map: `--step 10` takes 2 seconds at width 720, and 30 at 1440.
 
@@ -47,6 +52,7 @@ A route *keeps the rules* if it begins at `--start` when that's given, each stop
 - The search's table of moves has every move that's within the city's speed, and no other. The columns between two pixels are counted the shorter way around, even across the map's edge.
 - Each height of the sun is exactly one of day (above the band), twilight (in it) and night (below it), going by the sines of the band's two ends. For each date, each pixel is in exactly one layer of light, which is the one for its light on that date and its ground.
 - When a moving city's routes end after day 0, the summary ends with the caution about pixels.
+- When a move's halfway point is worked out to be more than 1° outside the band, the summary has the caution about it. Working out that point and its sun, and the caution's figure, are only tested.
 
 **Where the proofs stop**
 - They take as given the time of each step, where the sun is, its height at a pixel and whether it's rising, which pixels are land, which pixel `--start` is in, the formulas for a move's length and for the distance that the city can go in a step, and the test for water along a move. Those use sines, or come from the input, and are only tested.
@@ -59,10 +65,11 @@ A route *keeps the rules* if it begins at `--start` when that's given, each stop
 - Water along a move, against walking the arc in small steps on grids up to 60 pixels wide, and that a pixel is sea just if some drawn sea overlaps it.
 - The search as a whole, against trying every move on 400 small planets.
 - The share in the caution about pixels, and its copy on the maps. That a city on the equator survives if it outruns the twilight by more than that share, and that four times the width at least halves it.
+- Which routes get the caution about halfway points, and its figure, against walking half of each move on small planets, including between opposite points.
 - That a kill, a failing disk or a second run never leaves a route beside another run's picture.
 - That extreme options don't crash a run.
 - Reading the options, which of the longest routes is shown, and all else that's printed or saved.
 
 Two scripts check the saved files against test/model.py, which has its own sun, its own test for water and its own search:
-- test/routes.py checks every stop and move in route.csv, and each pixel of the last flat map, at widths 720 and 1440. Its journeys include `--side`, `--start` and a tilt over 90°.
+- test/routes.py checks every stop and move in route.csv, the caution about halfway points, and each pixel of the last flat map, at widths from 240 to 1440. Its journeys include `--side`, `--start` and a tilt over 90°.
 - test/pictures.py reads every row of maps.svg in all three views, at width 120. It checks the color of each pixel against the legend, including the gold, and the route's line, the markers, the captions and the stylesheet.

@@ -1,6 +1,7 @@
 // Whether the shortest way over the globe between two pixels' centers stays on land. This follows
 // the arc through each column, since samples along it could miss a corner or a thin polar pixel.
-import ./grid { Pixel }
+import math { pi }
+import ./grid { Direction, Grid, Pixel, direction }
 import ./land { Land }
 
 // An arc that comes this close to a pixel, in radians, touches it. So rounding can't let the city
@@ -65,4 +66,16 @@ pub fn is_dry_between(land: Land, from: Pixel, to: Pixel) -> Bool {
   }
 
   true
+}
+
+// The middle of the arc that `is_dry_between` follows.
+pub fn halfway(grid: Grid, from: Pixel, to: Pixel) -> Direction {
+  // Between opposite points, it sets out north, and its middle is a quarter turn along.
+  is_over_pole = 2 * grid.columns_east(from.column, to.column).abs() == grid.width
+  if is_over_pole and Int(from.row) + to.row == grid.height() - 1 {
+    return direction(grid.latitude(from.row) + pi / 2.0, grid.longitude(from.column))
+  }
+
+  sum = grid.center(from) + grid.center(to)
+  sum.scale(1.0 / sum.length())
 }

@@ -1,6 +1,6 @@
 import math { tau }
 import random
-import ./grid { Direction, Grid, latitude_of, longitude_of }
+import ./grid { latitude_of, longitude_of }
 import ./region { Region }
 
 fn at(row: u16, column: u16) -> Pixel { Pixel { row, column } }
@@ -110,4 +110,22 @@ test "an arc that passes close by a pole needs only the pixels on its way" {
     near = pixels_on_the_way(grid, from, to, 0.004)
     expect is_dry_between(Land.select(grid, pixel => near.has(pixel)), from, to)
   }
+}
+
+test "the halfway point is half of a move's length from each end" {
+  grid = Grid(each(4, 10, 12))
+  everywhere = Region.select(grid, _ => true).pixels()
+  for from in everywhere {
+    for to in everywhere {
+      middle = halfway(grid, from, to)
+      chord = 2.0 * (grid.angle_between(from, to) / 4.0).sin()
+      expect middle.length().is_near(1.0, 1e-12)
+      expect [from, to].all(end => (middle - grid.center(end)).length().is_near(chord, 1e-7))
+    }
+  }
+}
+
+test "between opposite points, the halfway point is on the way over the north pole" {
+  (from, to) = each((at(0, 1), at(3, 5)), (at(3, 5), at(0, 1)))
+  expect (halfway(Grid(8), from, to) - Grid(8).center(at(1, 5))).length() < 1e-12
 }

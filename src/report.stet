@@ -67,6 +67,29 @@ pub fn itinerary(outcome: Outcome) -> Text? {
   "{which} goes {length} km from {first} to {last}, at up to {top_speed} km/h."
 }
 
+const halfway_words = "Caution: halfway through a move, this route is "
+
+spec fn leaves_band(outcome: Outcome) -> Bool {
+  any step in 1..outcome.route.size { outcome.stray_before(step) > 1.0 }
+}
+
+fn halfway_caution(outcome: Outcome) -> Text? {
+  claim (result is not none) == leaves_band(outcome)
+  claim if result is some(line) { line.starts_with(halfway_words) }
+
+  var worst = 0.0
+  for step in 1..outcome.route.size {
+    invariant worst >= 0.0
+    invariant (worst > 1.0) == any earlier in 1..step { outcome.stray_before(earlier) > 1.0 }
+
+    stray = outcome.stray_before(step)
+    if stray > worst { worst = stray }
+  }
+
+  if worst <= 1.0 { return none }
+  "{halfway_words}{number(worst.round(), 0)}° outside the band. Try a shorter --step."
+}
+
 // None unless the twilight left a moving city behind. A move has to end at a pixel's center that's
 // in reach, so it can fall short by as much as a pixel's diagonal.
 pub fn pixel_caution(outcome: Outcome) -> Text? {
@@ -79,18 +102,23 @@ pub fn pixel_caution(outcome: Outcome) -> Text? {
 
 // Says when the verdict may come from the size of the steps or the pixels, and not from the planet.
 fn cautions(outcome: Outcome) -> List<Text> {
+  // A route that's over 1° outside the band halfway through a move is always cautioned.
+  claim if leaves_band(outcome) { halfway_caution(outcome) is some(line) and result.has(line) }
+
   journey = outcome.journey
   var lines = List<Text>()
   if (journey.planet.top_sun_rate() * journey.time(1)).to_degrees() > journey.band.width() {
     lines.push("Caution: the sun can cross the whole band between two steps. Try a shorter --step.")
   }
 
+  if halfway_caution(outcome) is some(line) { lines.push(line) }
   if pixel_caution(outcome) is some(line) { lines.push(line) }
   lines
 }
 
 pub fn summary(outcome: Outcome) -> Text {
   claim result.starts_with(verdict(outcome))
+  claim every caution in cautions(outcome) { result.contains(caution) }
 
   // A moving city that sets out and doesn't last is always cautioned about the pixels.
   claim if outcome.journey.speed > 0.0 and 0 < outcome.route.size <= outcome.journey.steps {
@@ -104,6 +132,7 @@ pub fn summary(outcome: Outcome) -> Text {
   pixel = measure(journey.pixel_km(), 1)
   lines.push("In each step of {hours} hours, the city can go {km} km. A pixel is {pixel} km tall.")
   lines.append(cautions(outcome))
+  prove every caution in cautions(outcome) { lines.has(caution) }
   lines.join("\n")
 }
 

@@ -125,8 +125,6 @@ test "at any scale, each figure is within 5%, and no speed is above the city's" 
 
 fn is_close(said: F64, exact: F64) -> Bool { (said - exact).abs() <= 0.05 * exact }
 
-const halfway_words = "Caution: halfway through a move, this route is "
-
 // How far outside the band the summary says that the route goes, in degrees.
 fn cautioned_degrees(outcome: Outcome) -> Int? {
   text = summary(outcome)

@@ -1,4 +1,5 @@
 // Picks one route through the reachable places, by working back from the last step.
+import ./crossing
 import ./grid { Grid, Pixel }
 import ./journey { Journey }
 import ./light { Sky }
@@ -45,6 +46,14 @@ pub fn Outcome.fatal_step(self) -> Int? {
 // The length of the move that ends at this step.
 pub fn Outcome.km_to(self, step: Int) -> F64 {
   if step == 0 { 0.0 } else { @journey.km_between(@route[step - 1], @route[step]) }
+}
+
+// How many degrees the sun is above or below the band, halfway through the move that ends at this
+// step. It's negative inside the band.
+pub fn Outcome.stray_before(self, step: Int) -> F64 {
+  sky = Sky(@journey.planet, (@journey.time(step - 1) + @journey.time(step)) / 2.0)
+  height = sky.sun_height(crossing.halfway(@journey.land.grid, @route[step - 1], @route[step]))
+  max(height - @journey.band.high, @journey.band.low - height)
 }
 
 pub fn plan(take journey: Journey) -> Outcome {
