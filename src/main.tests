@@ -4,16 +4,22 @@ import server/scenarios { check_concurrent, main_host, read_file, run_command, w
 import ./worlds { belt }
 
 fn with_tool(scene: fn()) {
-  sea = "............\n".repeat(4)
+  (sea, ocean) = ("............\n".repeat(4), ".\n".repeat(89))
   scenarios.run(
     main,
     autostart: false,
-    files: [("belt", belt("#")), ("strait", "{sea}###########.\n{sea}"), ("ragged", "##\n#\n")],
+    files: [
+      ("belt", belt("#")),
+      ("thin-belt", "{ocean}#\n#\n{ocean}"),
+      ("strait", "{sea}###########.\n{sea}"),
+      ("ragged", "##\n#\n"),
+    ],
     scene,
   )
 }
 
 const on_the_belt = "--seas belt --width 72 --tilt 0 --eccentricity 0 --day 72 --step 1 --band -5 0"
+const on_the_thin_belt = "--seas thin-belt --tilt 0 --eccentricity 0"
 const by_the_strait = "--seas strait --tilt 0 --eccentricity 0"
 const csv_header = "day,latitude,longitude,sun_height,side,km_per_hour\n"
 
@@ -238,5 +244,47 @@ test "a route that keeps near the band between long steps isn't said to leave it
       Saved maps.svg and route.csv in twilight-maps.
 
       """
+  })
+}
+
+test "a band that falls between the pixels is cautioned" with scenarios {
+  with_tool(() => {
+    expect run_command("{on_the_thin_belt} --band -0.2 0").stdout == """
+      All routes end on day 0 (year 1, northern spring): no land is in the chosen twilight.
+      In each step of 0.8 hours, the city can go 12.8 km. A pixel is 55.6 km tall.
+      Caution: the band is narrower than a pixel, and can fall between pixels. Try a larger --width.
+      Saved maps.svg and route.csv in twilight-maps.
+
+      """
+  })
+}
+
+test "a band that's just one pixel wide as typed isn't called narrower" with scenarios {
+  with_tool(() => {
+    expect run_command("{on_the_thin_belt} --band -0.7 -0.2").stdout == """
+      All routes end on day 0.17 (year 1, northern spring).
+      One of the last routes goes 0 km from 0.25°S 90.25°E to 0.25°S 90.25°E, at up to 0 km/h.
+      In each step of 2 hours, the city can go 32 km. A pixel is 55.6 km tall.
+      Caution: whole pixels may cost the city up to 100% of its speed. Try a larger --width.
+      Saved maps.svg and route.csv in twilight-maps.
+
+      """
+  })
+}
+
+test "all four cautions come in order" with scenarios {
+  with_tool(() => {
+    expect run_command("{by_the_strait} --speed 500 --step 2.1 --width 180 --band -1.5 0").stdout
+      == """
+        All routes end on day 20.93 (year 1, northern spring).
+        One of the last routes goes 24,628 km from 9°N 91°W to 9°S 35°E, at up to 385.33 km/h.
+        In each step of 50.23 hours, the city can go 25116.3 km. A pixel is 222.4 km tall.
+        Caution: the sun can cross the whole band between two steps. Try a shorter --step.
+        Caution: halfway through a move, this route is 90° outside the band. Try a shorter --step.
+        Caution: the band is narrower than a pixel, and can fall between pixels. Try a larger --width.
+        Caution: whole pixels may cost the city up to 2% of its speed. Try a larger --width.
+        Saved maps.svg and route.csv in twilight-maps.
+
+        """
   })
 }
