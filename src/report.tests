@@ -173,3 +173,27 @@ test "the limit of 1° is sharp, above the band and below it, for a city that st
 
   expect cautioned_degrees(plan(journey)) == degrees
 }
+
+fn is_called_narrow(outcome: Outcome) -> Bool { summary(outcome).contains("narrower than a pixel") }
+
+test "a belt around the equator is never said to miss the twilight, with no caution" (seed: Int) {
+  var rng = random.new(seed)
+  width = 0.001 + 7.0 * rng.float()
+  low = (180.0 - width) * rng.float() - 90.0
+  outcome = plan(Journey { ..upright_world(belt("#"), 0.0), band: Band(low, low + width) })
+  if verdict(outcome).contains("no land") { expect is_called_narrow(outcome) }
+}
+
+test "a band is called narrow just if all routes end and it's under a pixel as typed" (seed: Int) {
+  var rng = random.new(seed)
+  world = random_world(seed)
+
+  // These are in billionths of a degree, so that they're exact.
+  turn = 360_000_000_000
+  width = turn / world.land.grid.width + each(-1, 0, 1)
+  low = rng.between(-turn / 4, turn / 4 - width)
+  band = Band(F64(low) / 1e9, F64(low + width) / 1e9)
+  outcome = plan(Journey { ..world, band, speed: each(world.speed, 0.0, 1e100) })
+  expect is_called_narrow(outcome)
+    == (outcome.fatal_step() is not none and width * world.land.grid.width < turn)
+}
