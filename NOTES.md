@@ -2,7 +2,6 @@
 
 ## Open questions
 - **Is an invented sea what the map shows, or what the finest map would show?** It's taken as what the map shows, where a pixel is land if its center is. So with `--seed 11`, one move has 80 km that are water at width 5760. Counting a pixel with any sea in it as sea, as for a drawing, would end that, but would change every seed's coasts and routes.
-- **Should "no land is in the chosen twilight" come with a caution?** It means that no land pixel's center is, so it's also said when the band is narrower than a pixel and falls between them, as with `--band -0.2 0` on an equatorial belt. The caution about pixels was asked for only after day 0.
 - **Should maps.svg have the caution about long steps?** Only the summary has it, so the picture can say that a city survives when the twilight swept over it between steps.
 
 ## Rules that must always hold

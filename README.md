@@ -37,6 +37,7 @@ There's also a quicker check. Raise `--speed` until, less the share in its cauti
 **Cautions** say when a verdict may come from the steps or the pixels, and not from the planet. They come in this order:
 - *The sun can cross the whole band between two steps,* at its top rate.
 - *Halfway through a move, the route is outside the band* by more than 1°, with either verdict. The figure is the worst one, to the nearest degree. Staying put counts as a move, and `--side` plays no part. Only the halfway points of the route that's shown are looked at, so it can stray at other moments with no caution.
+- *The band is narrower than a pixel,* which is 360° divided by the width, and all routes end. Such a band can fall between the pixels' centers, so "no land is in the chosen twilight" may be said when some is.
 - *Whole pixels may cost the city speed,* as above.
 
 On four cores the default takes about a second. `--width 4320` takes about a minute, and a year of 24-hour days at 900 km/h about 20 seconds. A very fast city or sun needs many steps, and takes longer in proportion. A long `--step` is slow on a fine map: `--step 10` takes 2 seconds at width 720, and 30 at 1440.
@@ -53,6 +54,7 @@ A route *keeps the rules* if it begins at `--start` when that's given, each stop
 - Each height of the sun is exactly one of day (above the band), twilight (in it) and night (below it), going by the sines of the band's two ends. For each date, each pixel is in exactly one layer of light, which is the one for its light on that date and its ground.
 - When a moving city's routes end after day 0, the summary ends with the caution about pixels.
 - When a move's halfway point is worked out to be more than 1° outside the band, the summary has the caution about it. Working out that point and its sun, and the caution's figure, are only tested.
+- When all routes end and the band is found to be narrower than a pixel, the summary has the caution about that. Comparing the two widths is only tested.
 
 **Where the proofs stop**
 - They take as given the time of each step, where the sun is, its height at a pixel and whether it's rising, which pixels are land, which pixel `--start` is in, the formulas for a move's length and for the distance that the city can go in a step, and the test for water along a move. Those use sines, or come from the input, and are only tested.
@@ -66,6 +68,7 @@ A route *keeps the rules* if it begins at `--start` when that's given, each stop
 - The search as a whole, against trying every move on 400 small planets.
 - The share in the caution about pixels, and its copy on the maps. That a city on the equator survives if it outruns the twilight by more than that share, and that four times the width at least halves it.
 - Which routes get the caution about halfway points, and its figure, against walking half of each move on small planets, including between opposite points.
+- Which bands are narrower than a pixel, against exact arithmetic.
 - That a kill, a failing disk or a second run never leaves a route beside another run's picture.
 - That extreme options don't crash a run.
 - Reading the options, which of the longest routes is shown, and all else that's printed or saved.

@@ -27,6 +27,10 @@ pub fn Band.new(low: Height, high: Height) -> Band {
 
 pub fn Band.width(self) -> F64 { @high - @low }
 
+// A float holds a typed height only to within 1e-14°, so -0.7 to -0.2 comes to a little under 0.5.
+// This is the most that the writer can have meant.
+pub fn Band.width_past_rounding(self) -> F64 { @width() + 1e-13 }
+
 pub type Sine = F64 where -1.0 <= it <= 1.0
 
 pub fn Band.light(self, sine: Sine) -> Light {

@@ -1,6 +1,7 @@
 // The outcome in words and numbers.
-import ./grid { Grid, Pixel }
+import ./grid { Grid, Pixel, Width }
 import ./journey { Journey }
+import ./light { Band }
 import ./planet { past_rounding }
 import ./route { Outcome }
 
@@ -90,6 +91,13 @@ fn halfway_caution(outcome: Outcome) -> Text? {
   "{halfway_words}{number(worst.round(), 0)}° outside the band. Try a shorter --step."
 }
 
+const narrow_caution =
+  "Caution: the band is narrower than a pixel, and can fall between pixels. Try a larger --width."
+
+fn is_narrow(band: Band, map_width: Width) -> Bool {
+  band.width_past_rounding() < 360.0 / F64(map_width)
+}
+
 // None unless the twilight left a moving city behind. A move has to end at a pixel's center that's
 // in reach, so it can fall short by as much as a pixel's diagonal.
 pub fn pixel_caution(outcome: Outcome) -> Text? {
@@ -105,6 +113,12 @@ fn cautions(outcome: Outcome) -> List<Text> {
   // A route that's over 1° outside the band halfway through a move is always cautioned.
   claim if leaves_band(outcome) { halfway_caution(outcome) is some(line) and result.has(line) }
 
+  // So is a narrow band whenever all routes end, on day 0 or later.
+  spec has_ended = outcome.route.size <= outcome.journey.steps
+  claim if has_ended and is_narrow(outcome.journey.band, outcome.journey.land.grid.width) {
+    result.has(narrow_caution)
+  }
+
   journey = outcome.journey
   var lines = List<Text>()
   if (journey.planet.top_sun_rate() * journey.time(1)).to_degrees() > journey.band.width() {
@@ -112,6 +126,10 @@ fn cautions(outcome: Outcome) -> List<Text> {
   }
 
   if halfway_caution(outcome) is some(line) { lines.push(line) }
+  if outcome.fatal_step() is not none and is_narrow(journey.band, journey.land.grid.width) {
+    lines.push(narrow_caution)
+  }
+
   if pixel_caution(outcome) is some(line) { lines.push(line) }
   lines
 }
@@ -133,7 +151,12 @@ pub fn summary(outcome: Outcome) -> Text {
   lines.push("In each step of {hours} hours, the city can go {km} km. A pixel is {pixel} km tall.")
   lines.append(cautions(outcome))
   prove every caution in cautions(outcome) { lines.has(caution) }
+  proof joining_loses_no_line(lines)
   lines.join("\n")
+}
+
+proof fn joining_loses_no_line(lines: [Text]) {
+  claim every line in lines { lines.join("\n").contains(line) }
 }
 
 pub fn route_csv(outcome: Outcome) -> Text {

@@ -1,6 +1,5 @@
 import random
 import ./grid { Direction, direction }
-import ./light { Band }
 import ./planet { Season }
 import ./route { plan }
 import ./worlds { belt, number_after, random_world, shrunken_world, upright_world }
@@ -196,4 +195,13 @@ test "a band is called narrow just if all routes end and it's under a pixel as t
   outcome = plan(Journey { ..world, band, speed: each(world.speed, 0.0, 1e100) })
   expect is_called_narrow(outcome)
     == (outcome.fatal_step() is not none and width * world.land.grid.width < turn)
+}
+
+test "on fine maps too, a band of just one pixel isn't narrow, at any height" {
+  width = each(720, 3600, 36_000)
+  pixel = 36_000 / width  // in hundredths of a degree
+  for low in -9000..=9000 - pixel {
+    band = Band(F64(low) / 100.0, F64(low + pixel) / 100.0)
+    expect not is_narrow(band, width) and is_narrow(band, width - 2)
+  }
 }
