@@ -288,3 +288,10 @@ test "all four cautions come in order" with scenarios {
         """
   })
 }
+
+test "the picture says that the sun can cross the band, as the summary does" with scenarios {
+  with_tool(() => {
+    expect run_command("--day 1 --step 1 --maps 1 -o out").exit_code == 0
+    expect read_file("out/maps.svg") is some(svg) and svg.contains("Caution: the sun can cross")
+  })
+}
