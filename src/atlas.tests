@@ -1,3 +1,4 @@
+import ./light { Band }
 import ./planet { Planet }
 import ./route { plan }
 import ./worlds { belt, number_after, random_world, shrunken_world, upright_world }
@@ -42,7 +43,7 @@ test "the picture has the pixels' caution whenever a moving city is left behind"
     summary = report.summary(outcome)
     expect summary.lines().last() is some(caution) and svg.contains(caution)
   } else {
-    expect not svg.contains("Caution")
+    expect not svg.contains("Caution: whole pixels")
   }
 }
 
@@ -61,4 +62,13 @@ test "at any scale, the area is within 5%" (seed: Int) {
   area = outcome.journey.surface_area() * places.share_of_globe(outcome.journey.land.grid)
   said = number_after(dated_scene(outcome, [0], 0).detail, "anywhere in ")
   expect (said - area).abs() <= 0.05 * area
+}
+
+test "the picture has just the summary's cautions, in the same words and order" (seed: Int) {
+  world = random_world(seed)
+  band = each(world.band, Band(world.band.low, world.band.low + 10.0))
+  outcome = plan(Journey { ..world, band, steps: each(3, 30) })
+  (svg, summary) = (draw(outcome, 1), report.summary(outcome))
+  expect svg.split_in(ascii_set("<>")).filter(text => text.starts_with("Caution"))
+    == summary.lines().filter(line => line.starts_with("Caution"))
 }

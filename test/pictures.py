@@ -134,6 +134,27 @@ def check_layout(page, rows):
         assert right <= float(page.get("width")) and bottom <= float(page.get("height"))
 
 
+def check_heading(page, summary):
+    """From the top down come the cautions, the verdict, the question, the legend and the maps."""
+    cautions = [line for line in summary if line.startswith("Caution")]
+    texts = sorted(page.findall("{*}text"), key=lambda text: float(text.get("y")))[: -len(LEGEND)]
+    assert [text.text for text in texts[:-1]] == cautions + summary[:1], [text.text for text in texts]
+
+    sizes = dict(re.findall(r"\.(\w+) \{ font-size: (\d+)px", page.findtext("{*}style")))
+    bottom = 0
+    for text in texts:
+        x, y, size = map(float, [text.get("x"), text.get("y"), text.get("font-size") or sizes[text.get("class")]])
+        assert size >= 14 and y - size >= bottom, text.text
+        if text.text in cautions:
+            assert 0 <= x <= float(page.get("width")) - size * len(text.text), text.text
+        bottom = y + size / 4
+
+    for key, label in zip(page, page[1:]):
+        if key.get("stroke"):
+            top, height = float(key.get("y")), float(key.get("height"))
+            assert bottom <= top < float(label.get("y")) < top + height <= position(page.find("{*}g"))[1]
+
+
 def check_style(page):
     """The other checks take for granted how a browser fills, strokes and clips the paths."""
     rules = defaultdict(dict)
@@ -200,6 +221,7 @@ def check(verdict, **options):
 
     overview, *dates = page.findall("{*}g")
     check_layout(page, [overview, *dates])
+    check_heading(page, summary)
     check_style(page)
     maps, last = options["maps"], len(route) - 1
     steps = [last] if maps == 1 else [index * last // (maps - 1) for index in range(maps)]
@@ -228,3 +250,11 @@ routes = [
 moves = [(before.place, stop.place) for route in routes for before, stop in zip(route, route[1:])]
 assert any(start[0] * end[0] < 0 for start, end in moves)
 assert any(abs(degrees(start[1] - end[1])) > 180 for start, end in moves)
+
+# The heading makes room for any number of cautions.
+for count, (width, step, speed) in enumerate([(60, 1, 22), (20, 3, 900), (20, 6, 22), (20, 3, 22), (20, 4, 22)]):
+    summary, _ = run(dict(OVAL, width=width, step=step, speed=speed, maps=1))
+    assert sum(line.startswith("Caution") for line in summary) == count, summary
+    page = ElementTree.parse("maps/maps.svg").getroot()
+    check_layout(page, page.findall("{*}g"))
+    check_heading(page, summary)
