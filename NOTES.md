@@ -2,7 +2,6 @@
 
 ## Open questions
 - **Is an invented sea what the map shows, or what the finest map would show?** It's taken as what the map shows, where a pixel is land if its center is. So with `--seed 11`, one move has 80 km that are water at width 5760. Counting a pixel with any sea in it as sea, as for a drawing, would end that, but would change every seed's coasts and routes.
-- **Should maps.svg have the caution about long steps?** Only the summary has it, so the picture can say that a city survives when the twilight swept over it between steps.
 
 ## Rules that must always hold
 1. At every time step, my city is on land.
@@ -15,6 +14,7 @@
 8. A finer map brings my city closer to its true speed. Without `--step`, from width 720 up, four times the width at least halves the share that the pixels may cost (before its cap of 100%), and doesn't lengthen the steps.
 9. A route in route.csv is always the one in the maps.svg beside it.
 10. If my route is more than 1° outside the band halfway through a move, I'm told.
+11. The picture has the same cautions as the summary.
 
 ## Other rules
 - Dawn counts as twilight unless `--side dusk` is given, which keeps the city where the sun isn't rising.
@@ -28,7 +28,7 @@
 - A small figure gets enough decimal places for two digits. A speed that would round to more than the city's top speed is given as that top speed.
 - A date that's just on the start of a year or a season is in the new one.
 - When all routes end, the maps and the route are still saved, up to the last step that has one.
-- The caution about pixels is the last one printed, and is also above the verdict in maps.svg. A city with a speed of 0, or with nowhere to stand on day 0, doesn't get it.
+- A city with a speed of 0, or with nowhere to stand on day 0, doesn't get the caution about whole pixels.
 - A run replaces the two files in its folder, and runs that share a folder take turns to save. One that fails or is killed while it saves may leave route.csv empty.
 - A run is refused if either file is its own `--seas`.
 - The exit code is 0 for either verdict, 2 for bad input, and 3 if a file can't be saved. If the files are saved but the summary can't be printed, it's 101, or 141 for a closed pipe.

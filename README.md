@@ -34,7 +34,7 @@ The city moves between the centers of pixels, along great circles that touch no 
 
 There's also a quicker check. Raise `--speed` until, less the share in its caution, it's still above your city's. If all routes still end, lost speed isn't what ends them.
 
-**Cautions** say when a verdict may come from the steps or the pixels, and not from the planet. They come in this order:
+**Cautions** say when a verdict may come from the steps or the pixels, and not from the planet. They're in the summary, and above the verdict in maps.svg, in this order:
 - *The sun can cross the whole band between two steps,* at its top rate.
 - *Halfway through a move, the route is outside the band* by more than 1°, with either verdict. The figure is the worst one, to the nearest degree. Staying put counts as a move, and `--side` plays no part. Only the halfway points of the route that's shown are looked at, so it can stray at other moments with no caution.
 - *The band is narrower than a pixel,* which is 360° divided by the width, and all routes end. Such a band can fall between the pixels' centers, so "no land is in the chosen twilight" may be said when some is.
@@ -52,7 +52,7 @@ A route *keeps the rules* if it begins at `--start` when that's given, each stop
 - The gold for each date is exactly the pixels where some route that keeps the rules can be on that date, and that date's marker is at the route's stop.
 - The search's table of moves has every move that's within the city's speed, and no other. The columns between two pixels are counted the shorter way around, even across the map's edge.
 - Each height of the sun is exactly one of day (above the band), twilight (in it) and night (below it), going by the sines of the band's two ends. For each date, each pixel is in exactly one layer of light, which is the one for its light on that date and its ground.
-- When a moving city's routes end after day 0, the summary ends with the caution about pixels.
+- When a moving city's routes end after day 0, the summary ends with the caution about whole pixels.
 - When a move's halfway point is worked out to be more than 1° outside the band, the summary has the caution about it. Working out that point and its sun, and the caution's figure, are only tested.
 - When all routes end and the band is found to be narrower than a pixel, the summary has the caution about that. Comparing the two widths is only tested.
 
@@ -66,13 +66,14 @@ A route *keeps the rules* if it begins at `--start` when that's given, each stop
 - Distances and the speed's limit, against the angle between vectors, including across the edge and over a pole.
 - Water along a move, against walking the arc in small steps on grids up to 60 pixels wide, and that a pixel is sea just if some drawn sea overlaps it.
 - The search as a whole, against trying every move on 400 small planets.
-- The share in the caution about pixels, and its copy on the maps. That a city on the equator survives if it outruns the twilight by more than that share, and that four times the width at least halves it.
+- The share in the caution about whole pixels. That a city on the equator survives if it outruns the twilight by more than that share, and that four times the width at least halves it.
 - Which routes get the caution about halfway points, and its figure, against walking half of each move on small planets, including between opposite points.
 - Which bands are narrower than a pixel, against exact arithmetic.
+- That the picture has the summary's cautions, in the same words and order.
 - That a kill, a failing disk or a second run never leaves a route beside another run's picture.
 - That extreme options don't crash a run.
 - Reading the options, which of the longest routes is shown, and all else that's printed or saved.
 
 Two scripts check the saved files against test/model.py, which has its own sun, its own test for water and its own search:
 - test/routes.py checks every stop and move in route.csv, the caution about halfway points, and each pixel of the last flat map, at widths from 240 to 1440. Its journeys include `--side`, `--start` and a tilt over 90°.
-- test/pictures.py reads every row of maps.svg in all three views, at width 120. It checks the color of each pixel against the legend, including the gold, and the route's line, the markers, the captions and the stylesheet.
+- test/pictures.py reads every row of maps.svg in all three views, at width 120. It checks the color of each pixel against the legend, including the gold, and the route's line, the markers, the captions and the stylesheet. It also checks that the heading has room for up to four cautions.

@@ -11,7 +11,8 @@ import ./view { View }
 const margin = 30
 const gap = 20
 const page_width = 2 * margin + 2 * gap + View.all.sum(each => each.width)
-const header_height = 160
+const header_height = 160  // This has room for one caution.
+const caution_height = 20
 const row_height = view.height + 60
 
 table Paint     | color: Str | label: Str {
@@ -203,12 +204,12 @@ fn draw_row(journey: Journey, scene: Scene, top: Int) -> Html {
     """
 }
 
-fn draw_legend() -> List<Html> {
+fn draw_legend(top: Int) -> List<Html> {
   var keys = List<Html>(), left = margin
   for paint in Paint.all {
     keys.push("""
-      <rect x='{left}' y='118' width='22' height='16' fill='{paint.color}' stroke='#4a5170'/>
-      <text x='{left + 29}' y='131' class='detail'>{paint.label}</text>
+      <rect x='{left}' y='{top}' width='22' height='16' fill='{paint.color}' stroke='#4a5170'/>
+      <text x='{left + 29}' y='{top + 13}' class='detail'>{paint.label}</text>
       """)
     left += 52 + 7 * paint.label.size
   }
@@ -225,9 +226,15 @@ fn describe(journey: Journey) -> Text {
     + " with the sun from {journey.band.low}° to {journey.band.high}°."
 }
 
-fn draw_caution(outcome: Outcome) -> Html {
-  caution = report.pixel_caution(outcome) else return ""
-  "<text x='{margin}' y='24' font-size='14'>{caution}</text>"
+fn draw_cautions(cautions: [Text]) -> List<Html> {
+  var lines = List<Html>()
+  for index, caution in cautions {
+    lines.push(
+      "<text x='{margin}' y='{24 + index * caution_height}' font-size='14'>{caution}</text>"
+    )
+  }
+
+  lines
 }
 
 const style: Html = """
@@ -248,14 +255,17 @@ const style: Html = """
 pub fn draw(outcome: Outcome, maps: MapCount) -> Text {
   journey = outcome.journey
   steps = steps_to_show(outcome.route.size, maps)
+  cautions = report.cautions(outcome)
+  shift = max(cautions.size - 1, 0) * caution_height
+  rows_top = header_height + shift
   var rows = List<Html>()
-  if overview(outcome, steps) is some(scene) { rows.push(draw_row(journey, scene, header_height)) }
+  if overview(outcome, steps) is some(scene) { rows.push(draw_row(journey, scene, rows_top)) }
   for index in 0..steps.size {
-    top = header_height + rows.size * row_height
+    top = rows_top + rows.size * row_height
     rows.push(draw_row(journey, dated_scene(outcome, steps, index), top))
   }
 
-  height = header_height + rows.size * row_height
+  height = rows_top + rows.size * row_height
   radius = view.height / 2
   page: Html = """
     <svg xmlns='http://www.w3.org/2000/svg' viewBox='0 0 {page_width} {height}' width='{page_width}' height='{height}'>
@@ -264,9 +274,9 @@ pub fn draw(outcome: Outcome, maps: MapCount) -> Text {
     <clipPath id='flat'><rect width='{View.flat.width}' height='{view.height}'/></clipPath>
     <clipPath id='polar'><circle cx='{radius}' cy='{radius}' r='{radius}'/></clipPath>
     <rect width='100%' height='100%' fill='#0b0e1c'/>
-    <text x='{margin}' y='62' class='verdict'>{report.verdict(outcome)}</text>{draw_caution(outcome)}
-    <text x='{margin}' y='94' class='detail'>{describe(journey)}</text>
-    {draw_legend()}
+    <text x='{margin}' y='{62 + shift}' class='verdict'>{report.verdict(outcome)}</text>{draw_cautions(cautions)}
+    <text x='{margin}' y='{94 + shift}' class='detail'>{describe(journey)}</text>
+    {draw_legend(118 + shift)}
     {rows}</svg>
 
     """

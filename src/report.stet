@@ -109,7 +109,7 @@ pub fn pixel_caution(outcome: Outcome) -> Text? {
 }
 
 // Says when the verdict may come from the size of the steps or the pixels, and not from the planet.
-fn cautions(outcome: Outcome) -> List<Text> {
+pub fn cautions(outcome: Outcome) -> List<Text> {
   // A route that's over 1° outside the band halfway through a move is always cautioned.
   claim if leaves_band(outcome) { halfway_caution(outcome) is some(line) and result.has(line) }
 
