@@ -295,3 +295,16 @@ test "the picture says that the sun can cross the band, as the summary does" wit
     expect read_file("out/maps.svg") is some(svg) and svg.contains("Caution: the sun can cross")
   })
 }
+
+test "the caution about the sun goes by its top rate, and not its average" with scenarios {
+  with_tool(() => {
+    expect run_command("--step 3.75").stdout == """
+      The city survives to day 360 (year 2, northern spring).
+      One route goes 75,985 km from 67.75°S 108.25°W to 42.25°S 98.25°E, at up to 15.93 km/h.
+      In each step of 90 hours, the city can go 1440 km. A pixel is 55.6 km tall.
+      Caution: the sun can cross the whole band between two steps. Try a shorter --step.
+      Saved maps.svg and route.csv in twilight-maps.
+
+      """
+  })
+}

@@ -205,3 +205,33 @@ test "on fine maps too, a band of just one pixel isn't narrow, at any height" {
     expect not is_narrow(band, width) and is_narrow(band, width - 2)
   }
 }
+
+fn is_sun_cautioned(journey: Journey, band: Band) -> Bool {
+  summary(plan(Journey { ..journey, band })).contains("the sun can cross the whole band")
+}
+
+test "the sun is cautioned just if, at its fastest, it can outrun the band" (seed: Int) {
+  // With the ends of the oval at the equinoxes, the sun is fastest at one of those.
+  var journey = Journey { ..random_world(seed), duration: 0.1, steps: 2 }
+  journey.planet.perihelion = each(0.0, 180.0)
+  planet = journey.planet
+  var fastest = 0.0
+  for time in [0.0, planet.year / 2.0] {
+    fastest = max(fastest, (planet.sun(time + 1e-5) - planet.sun(time - 1e-5)).length() / 2e-5)
+  }
+
+  degrees = (0.05 * fastest).to_degrees()
+  expect is_sun_cautioned(journey, Band(-30.0, -30.0 + 0.999_999 * degrees))
+  expect not is_sun_cautioned(journey, Band(-30.0, -30.0 + 1.000_001 * degrees))
+}
+
+test "on any orbit, the sun never moves more than the band in a step uncautioned" (seed: Int) {
+  journey = Journey { ..random_world(seed), steps: 100 }
+  var chord = 0.0
+  for step in 1..=100 {
+    chord = max(chord, (journey.sky(step).sun - journey.sky(step - 1).sun).length())
+  }
+
+  degrees = (2.0 * (chord / 2.0).asin()).to_degrees()
+  expect is_sun_cautioned(journey, Band(-90.0, -90.0 + 0.999_999 * degrees))
+}
