@@ -308,3 +308,10 @@ test "the caution about the sun goes by its top rate, and not its average" with 
       """
   })
 }
+
+test "a sun that moves just the band's width in a step isn't cautioned" with scenarios {
+  with_tool(() => {
+    run = run_command("--tilt 0 --eccentricity 0 --step 4 --width 36")
+    expect run.exit_code == 0 and not run.stdout.contains("the sun can cross")
+  })
+}
