@@ -235,3 +235,16 @@ test "on any orbit, the sun never moves more than the band in a step uncautioned
   degrees = (2.0 * (chord / 2.0).asin()).to_degrees()
   expect is_sun_cautioned(journey, Band(-90.0, -90.0 + 0.999_999 * degrees))
 }
+
+test "rounding never cautions a sun that moves just the band's width" (seed: Int) {
+  var rng = random.new(seed)
+  (day, tenths, low) = (rng.between(1, 5000), rng.between(1, 900), rng.between(-900, 0))
+  var journey = Journey {
+    ..upright_world(".", 0.0),
+    duration: F64(day * tenths) / 3600.0,
+    steps: 1,
+  }
+
+  journey.planet.day = F64(day)
+  expect not is_sun_cautioned(journey, Band(F64(low) / 10.0, F64(low + tenths) / 10.0))
+}
