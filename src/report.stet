@@ -121,7 +121,8 @@ pub fn cautions(outcome: Outcome) -> List<Text> {
 
   journey = outcome.journey
   var lines = List<Text>()
-  if (journey.planet.top_sun_rate() * journey.time(1)).to_degrees() > journey.band.width() {
+  sun_degrees = (journey.planet.top_sun_rate() * journey.time(1)).to_degrees()
+  if sun_degrees > journey.band.width() * (1.0 + 1e-9) {  // Rounding mustn't break a tie.
     lines.push("Caution: the sun can cross the whole band between two steps. Try a shorter --step.")
   }
 
