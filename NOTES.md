@@ -1,7 +1,7 @@
 # Notes
 
 ## Open questions
-- **Is an invented sea what the map shows, or what the finest map would show?** It's taken as what the map shows, where a pixel is land if its center is. So with `--seed 11`, one move has 80 km that are water at width 5760. Counting a pixel with any sea in it as sea, as for a drawing, would end that, but would change every seed's coasts and routes.
+- **Should the caution about the sun go by its exact top speed?** It goes by a top rate that the sun never beats, but which on a tilted, oval orbit it reaches only if the oval's ends are at the equinoxes. So the caution can come a little early, and never late. With `--step 3.75`, that rate gives 12.7° in a step, and the sun really moves at most 11.7°, under the band's 12°. The owner asked for the caution in that case, so the rate stays.
 
 ## Rules that must always hold
 1. At every time step, my city is on land.
@@ -20,7 +20,7 @@
 - Dawn counts as twilight unless `--side dusk` is given, which keeps the city where the sun isn't rising.
 - Without `--duration`, the city has to last one orbit. Surviving that doesn't mean surviving for ever.
 - A pixel's light is that of its center, with no refraction. Both ends of the band are twilight.
-- A pixel with any drawn sea in it is sea. A move can't touch even the corner of one.
+- A pixel with any drawn sea in it is sea. With invented seas, a pixel is land if its center is. A move can't touch even the corner of a pixel of sea.
 - A move between opposite points of the globe goes by the north pole, both for water and for its halfway point.
 - `--start` goes to the center of its pixel, and is refused if the city can't stand there on day 0.
 - Time steps are equal, and divide the duration. Without `--step`, the sun moves at most half of the band or 10° in one, whichever is less, and the city at most 12 pixels' height. Above width 720, that 12 is multiplied by √(width / 720).

@@ -35,7 +35,7 @@ The city moves between the centers of pixels, along great circles that touch no 
 There's also a quicker check. Raise `--speed` until, less the share in its caution, it's still above your city's. If all routes still end, lost speed isn't what ends them.
 
 **Cautions** say when a verdict may come from the steps or the pixels, and not from the planet. They're in the summary, and above the verdict in maps.svg, in this order:
-- *The sun can cross the whole band between two steps,* at its top rate.
+- *The sun can cross the whole band between two steps,* at its top rate. On a tilted planet with an oval orbit, that rate can be an overestimate.
 - *Halfway through a move, the route is outside the band* by more than 1°, with either verdict. The figure is the worst one, to the nearest degree. Staying put counts as a move, and `--side` plays no part. Only the halfway points of the route that's shown are looked at, so it can stray at other moments with no caution.
 - *The band is narrower than a pixel,* which is 360° divided by the width, and all routes end. Such a band can fall between the pixels' centers, so "no land is in the chosen twilight" may be said when some is.
 - *Whole pixels may cost the city speed,* as above.
