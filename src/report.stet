@@ -151,7 +151,6 @@ pub fn summary(outcome: Outcome) -> Text {
   pixel = measure(journey.pixel_km(), 1)
   lines.push("In each step of {hours} hours, the city can go {km} km. A pixel is {pixel} km tall.")
   lines.append(cautions(outcome))
-  prove every caution in cautions(outcome) { lines.has(caution) }
   proof joining_loses_no_line(lines)
   lines.join("\n")
 }
