@@ -68,7 +68,7 @@ A route *keeps the rules* if it begins at `--start` when that's given, each stop
 - The search as a whole, against trying every move on 400 small planets.
 - The share in the caution about whole pixels. That a city on the equator survives if it outruns the twilight by more than that share, and that four times the width at least halves it.
 - When the caution about the sun is given, against how fast the sun's position changes.
-- Which routes get the caution about halfway points, and its figure, against walking half of each move on small planets, including between opposite points.
+- Which routes get the caution about halfway points, and its figure, against walking half of each move on small planets. That such a point is half of the move's length from each end, even between opposite points.
 - Which bands are narrower than a pixel, against exact arithmetic.
 - That the picture has the summary's cautions, in the same words and order.
 - That a kill, a failing disk or a second run never leaves a route beside another run's picture.

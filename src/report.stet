@@ -100,7 +100,7 @@ fn is_narrow(band: Band, map_width: Width) -> Bool {
 
 // None unless the twilight left a moving city behind. A move has to end at a pixel's center that's
 // in reach, so it can fall short by as much as a pixel's diagonal.
-pub fn pixel_caution(outcome: Outcome) -> Text? {
+fn pixel_caution(outcome: Outcome) -> Text? {
   journey = outcome.journey
   if outcome.fatal_step() is none | some(0) or journey.speed == 0.0 { return none }
   share = 2.0.sqrt() * journey.pixel_km() / journey.step_km()
