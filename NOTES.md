@@ -1,7 +1,7 @@
 # Notes
 
 ## Open questions
-- **Should the caution about the sun go by its exact top speed?** It goes by a top rate that the sun never beats, but which on a tilted, oval orbit it reaches only if the oval's ends are at the equinoxes. So the caution can come a little early, and never late. With `--step 3.75`, that rate gives 12.7° in a step, and the sun really moves at most 11.7°, under the band's 12°. The owner asked for the caution in that case, so the rate stays.
+None.
 
 ## Rules that must always hold
 1. At every time step, my city is on land.
@@ -15,6 +15,9 @@
 9. A route in route.csv is always the one in the maps.svg beside it.
 10. If my route is more than 1° outside the band halfway through a move, I'm told.
 11. The picture has the same cautions as the summary.
+12. When I'm told of a call, route.csv has the city at that place on those dates, by a route that keeps every rule above.
+13. If I'm told that a call is missed, no route that lasts longest could make it after the earlier calls that were made.
+14. Asking for calls never shortens my city's life.
 
 ## Other rules
 - Dawn counts as twilight unless `--side dusk` is given, which keeps the city where the sun isn't rising.
@@ -24,12 +27,18 @@
 - A move between opposite points of the globe goes by the north pole, both for water and for its halfway point.
 - `--start` goes to the center of its pixel, and is refused if the city can't stand there on day 0.
 - Time steps are equal, and divide the duration. Without `--step`, the sun moves at most half of the band or 10° in one, whichever is less, and the city at most 12 pixels' height. Above width 720, that 12 is multiplied by √(width / 720).
-- Of the routes that last longest, the one shown favors short moves and the middle of the band, and ends at dusk and near the equator if it can. It needn't be the shortest.
+- Of the routes that last longest and make the calls on their dates, the one shown favors short moves and the middle of the band, and ends at dusk and near the equator if it can. It needn't be the shortest.
 - A small figure gets enough decimal places for two digits. A speed that would round to more than the city's top speed is given as that top speed.
 - A date that's just on the start of a year or a season is in the new one.
 - When all routes end, the maps and the route are still saved, up to the last step that has one.
-- A city with a speed of 0, or with nowhere to stand on day 0, doesn't get the caution about whole pixels.
+- The caution about the sun goes by a top rate that the sun never beats, but may not reach. So it can come a little early, and never late.
+- A city with a speed of 0, or with nowhere to stand on day 0, doesn't get the caution about whole pixels, even for a missed call.
 - A run replaces the two files in its folder, and runs that share a folder take turns to save. One that fails or is killed while it saves may leave route.csv empty.
-- A run is refused if either file is its own `--seas`.
+- A run is refused if either file is its own `--seas` or `--calls`.
 - The exit code is 0 for either verdict, 2 for bad input, and 3 if a file can't be saved. If the files are saved but the summary can't be printed, it's 101, or 141 for a closed pipe.
 - Input is refused if it needs over 4 billion steps, or over 10 billion of the planet's days and years together, since the numbers wouldn't hold them.
+- A call's north and east have the same limits as `--start`. `rest`, `from` and `by` are in lower case, with a space before the figure. Blank lines count toward a line's number.
+- To arrive, the city only has to be on the call's pixel at that step. It may have been there already, so the first call can be on day 0, and two calls in a row can be at one place.
+- A call's `by` limits its arrival, and its rest may go on past that. A figure that ties with a step as typed counts as that step.
+- In route.csv, a name is quoted if it needs to be, and is otherwise just as typed, even if a spreadsheet would take it for a formula.
+- In maps.svg, a long name is wrapped and never shortened, and names that don't fit on a map go below it. Calls with the same name, pixel and result share one mark. The places are marked even if the city has nowhere to start.
