@@ -79,6 +79,19 @@ pub spec fn Journey.can_be_at(self, step: Int, pixel: Pixel) -> Bool {
   }
 }
 
+// The city is held on this pixel at each step from `first` to `last`.
+pub data Stay { pixel: Pixel, first: Int, last: Int }
+
+pub spec fn permits(stays: [Stay], step: Int, pixel: Pixel) -> Bool {
+  every stay in stays {
+    if stay.first <= step <= stay.last { pixel == stay.pixel }
+  }
+}
+
+pub spec fn follows(route: [Pixel], stays: [Stay]) -> Bool {
+  every step in 0..route.size { permits(stays, step, route[step]) }
+}
+
 // The search and its claims share `can_stand` and `can_move`, so this says again, from the spec,
 // what the writer is promised. A slip in either of those breaks it.
 pub proof fn an_allowed_route_is_safe(journey: Journey, route: [Pixel], step: Int) {

@@ -16,6 +16,14 @@ pub type Region { pub readonly runs: List<Run> }
 pub fn Region.has(self, pixel: Pixel) -> Bool { @runs.any(run => run.has(pixel)) }
 pub fn Region.is_empty(self) -> Bool { @runs.is_empty() }
 
+pub fn Region.empty() -> Region { Region { runs: [] } }
+
+pub fn Region.of(pixel: Pixel) -> Region {
+  claim every other: Pixel { covers(result.runs, other) == (other == pixel) }
+
+  Region { runs: [Run { row: pixel.row, first: pixel.column, last: pixel.column }] }
+}
+
 // The pixels of one row that pass the test.
 pub fn runs_in_row(grid: Grid, row: u16, passes: pure fn(Pixel) -> Bool) -> List<Run> {
   claim every pixel: Pixel {

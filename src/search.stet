@@ -3,7 +3,7 @@ part proofs/search
 
 import ./crossing { is_dry_between }
 import ./grid { Pixel }
-import ./journey { Journey }
+import ./journey { Journey, Stay, follows, permits }
 import ./land { Land }
 import ./light { Sky }
 import ./reach { Reach, Source }
@@ -163,6 +163,67 @@ pub spec fn is_connected(journey: Journey, history: [Region]) -> Bool {
     and every step in 0..history.size { leads_back(journey, history, step, history[step]) }
 }
 
+fn narrow(take places: Region, stays: [Stay], step: Int) -> Region {
+  claim every pixel: Pixel {
+    covers(result.runs, pixel) == (covers(old places.runs, pixel) and permits(stays, step, pixel))
+  }
+
+  for stay in stays {
+    if stay.first <= step <= stay.last {
+      places = if places.has(stay.pixel) { Region.of(stay.pixel) } else { Region.empty() }
+    }
+  }
+
+  places
+}
+
+// Where the city could be at each step, if it has kept to the stays so far. The list stops before
+// the first step at which there's nowhere.
+pub fn places_by_way_of(journey: Journey, stays: [Stay]) -> List<Region> {
+  // It has each stop of each route that keeps to the stays, and nothing that breaks one.
+  claim every route: List<Pixel> {
+    if journey.allows(route) and follows(route, stays) {
+      route.size <= result.size
+        and every step in 0..route.size { covers(result[step].runs, route[step]) }
+    }
+  }
+
+  claim every step in 0..result.size {
+    every pixel: Pixel {
+      if covers(result[step].runs, pixel) { permits(stays, step, pixel) }
+    }
+  }
+
+  claim is_connected(journey, result) and every places in result { not places.is_empty() }
+
+  reach = Reach(journey)
+  var history = List<Region>(), places = narrow(starting_places(journey), stays, 0)
+  while not places.is_empty() {
+    invariant every route: List<Pixel> {
+      if journey.allows(route) and follows(route, stays) and history.size < route.size {
+        covers(places.runs, route[history.size])
+      }
+    }
+
+    invariant every route: List<Pixel> {
+      if journey.allows(route) and follows(route, stays) {
+        every step in 0..min(route.size, history.size) { covers(history[step].runs, route[step]) }
+      }
+    }
+
+    invariant history.size <= journey.steps and is_connected(journey, history)
+    invariant every earlier in history { not earlier.is_empty() }
+    invariant leads_back(journey, history, history.size, places)
+
+    history.push(places)
+    step = history.size
+    if step > journey.steps { break }
+    places = narrow(advance(journey, reach, history[step - 1], journey.sky(step)), stays, step)
+  }
+
+  history
+}
+
 // Where the city could be at each step. The list stops before the first step at which there's
 // nowhere, so its size is the step at which all routes end, if they do.
 pub fn reachable_places(journey: Journey) -> List<Region> {
@@ -180,31 +241,7 @@ pub fn reachable_places(journey: Journey) -> List<Region> {
 
   claim is_connected(journey, result) and every places in result { not places.is_empty() }
 
-  reach = Reach(journey)
-  var history = List<Region>(), places = starting_places(journey)
-  while not places.is_empty() {
-    invariant every route: List<Pixel> {
-      if journey.allows(route) and history.size < route.size {
-        covers(places.runs, route[history.size])
-      }
-    }
-
-    invariant every route: List<Pixel> {
-      if journey.allows(route) {
-        every step in 0..min(route.size, history.size) { covers(history[step].runs, route[step]) }
-      }
-    }
-
-    invariant history.size <= journey.steps and is_connected(journey, history)
-    invariant every earlier in history { not earlier.is_empty() }
-    invariant leads_back(journey, history, history.size, places)
-
-    history.push(places)
-    step = history.size
-    if step > journey.steps { break }
-    places = advance(journey, reach, history[step - 1], journey.sky(step))
-  }
-
+  history = places_by_way_of(journey, [])
   prove every step in 0..history.size {
     every pixel: Pixel {
       if covers(history[step].runs, pixel) { journey.can_be_at(step, pixel) }

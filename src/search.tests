@@ -1,15 +1,17 @@
+import random
 import ./light { Band }
 import ./worlds { belt, random_world, upright_world }
 
 // Tries every pair of pixels at every step. It measures by vectors and degrees, where the search
 // has haversines and sines.
-fn slow_search(journey: Journey) -> List<List<Pixel>> {
+fn slow_search(journey: Journey, stays: [Stay] = []) -> List<List<Pixel>> {
   grid = journey.land.grid
   everywhere = Region.select(grid, _ => true).pixels()
   var history = List<List<Pixel>>()
   for step in 0..=Int(journey.steps) {
     sky = journey.sky(step)
     places = everywhere.filter(to => {
+      if stays.any(stay => stay.first <= step <= stay.last and stay.pixel != to) { return false }
       here = grid.center(to)
       is_lit = journey.band.low <= sky.sun_height(here) <= journey.band.high
       if not (journey.land.has(to) and is_lit and sky.is_on_side(here, journey.side)) {
@@ -42,6 +44,20 @@ test "the search finds the same places as trying every move" {
   }
 
   expect 100 < survivors < 300  // Both endings are well tried.
+}
+
+test "a search by way of stays finds the same places as trying every move" (seed: Int) {
+  var rng = random.new(seed), stays = List<Stay>()
+  journey = random_world(seed)
+  for step, places in reachable_places(journey) {
+    pixel = rng.choice(places.pixels()) else panic("no step of the search is empty")
+    if rng.chance(0.2) {
+      stays.push(Stay { pixel, first: step, last: step + rng.below(3) })
+    }
+  }
+
+  history = places_by_way_of(journey, stays)
+  expect history.map(places => places.pixels()) == slow_search(journey, stays)
 }
 
 test "a city that's as fast as the sun circles the equator, and a slower one is caught" {
