@@ -1,9 +1,24 @@
 // The places that the writer's story calls at, and what it takes to make a call.
 import ./grid { Pixel }
-import ./journey { Journey }
+import ./journey { Journey, Stay }
 
 // The city has to arrive at a step from `earliest` to `latest`, and stay for `rest` more steps.
 pub data Call { name: Text, pixel: Pixel, earliest: Size, latest: Size, rest: Size }
+
+// Why a call is missed. It's the first of these that applies.
+pub type Reason =
+  | at_sea
+  | no_step
+  | no_twilight
+  | out_of_reach
+  | fatal(step: Int)  // Only shorter routes make it, and none of them gets to this step.
+  | crowded_out
+
+pub type Fate = made(arrival: Int) | missed(Reason)
+
+pub fn Call.stay(self, arrival: Int) -> Stay {
+  Stay { pixel: @pixel, first: arrival, last: arrival + @rest }
+}
 
 // A city that was put there at this step could make the call.
 pub spec fn Call.is_open_at(self, journey: Journey, arrival: Int) -> Bool {

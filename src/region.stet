@@ -97,6 +97,33 @@ pub fn Region.select(grid: Grid, passes: pure fn(Pixel) -> Bool) -> Region {
   Region.by_rows(grid, row => runs_in_row(grid, row, passes))
 }
 
+pub fn Region.add(edit self, other: Region) {
+  claim every pixel: Pixel {
+    covers(@runs, pixel) == (covers(old @runs, pixel) or covers(other.runs, pixel))
+  }
+
+  @runs.extend(other.runs)
+}
+
+pub fn Region.without(self, grid: Grid, other: Region) -> Region {
+  claim every pixel: Pixel {
+    if grid.has(pixel) and covers(@runs, pixel) and not covers(other.runs, pixel) {
+      covers(result.runs, pixel)
+    }
+  }
+
+  claim every pixel: Pixel {
+    if covers(result.runs, pixel) { covers(@runs, pixel) }
+  }
+
+  Region.by_rows(grid, row => {
+    kept = @rows_where(each_row => each_row == row)
+    if kept.is_empty() { return [] }
+    dropped = other.rows_where(each_row => each_row == row)
+    runs_in_row(grid, row, pixel => kept.has(pixel) and not dropped.has(pixel))
+  })
+}
+
 pub fn Region.rows_where(self, passes: fn(u16) -> Bool) -> Region {
   Region { runs: @runs.filter(run => passes(run.row)) }
 }

@@ -16,3 +16,14 @@ test "a quarter of the globe is north of 30°N" {
   grid = Grid(36)
   expect Region.select(grid, pixel => pixel.row < 6).share_of_globe(grid).is_near(0.25, 1e-12)
 }
+
+test "regions add and subtract pixel by pixel" (a: u32, b: u32, c: u32) {
+  grid = Grid(8)
+  var dropped = region_of(grid, b)
+  dropped.add(region_of(grid, c))
+  expect region_of(grid, a).without(grid, dropped) == region_of(grid, a & ~(b | c))
+}
+
+fn region_of(grid: Grid, bits: u32) -> Region {
+  Region.select(grid, pixel => ((bits >> (pixel.row * 8 + pixel.column)) & 1) == 1)
+}

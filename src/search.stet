@@ -115,7 +115,7 @@ pub spec fn can_come_from(journey: Journey, before: Region, to: Pixel) -> Bool {
 }
 
 // Where the city can be under this sky, if it was somewhere in `before` a step ago.
-fn advance(journey: Journey, reach: Reach, before: Region, sky: Sky) -> Region {
+pub fn advance(journey: Journey, reach: Reach, before: Region, sky: Sky) -> Region {
   proved require reach.is_exact_for(journey)
 
   // No shortcut loses a place that the city could move to.

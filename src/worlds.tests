@@ -1,11 +1,13 @@
 // Journeys that several modules' tests share.
 import random
+import ./calls { Call }
 import ./grid { Grid, Pixel }
-import ./journey { Journey }
+import ./journey { Journey, Stay }
 import ./land { Land }
 import ./light { Band, Side }
 import ./planet { Planet }
 import ./region { Region }
+import ./search
 
 // An upright planet on a round orbit. The sun goes one pixel west in each step, which at the
 // equator is 555.97 km in 10 hours. Dusk starts from 90°E to 100°E there.
@@ -79,4 +81,47 @@ pub fn shrunken_world(seed: Int) -> Journey {
 pub fn number_after(text: Str, words: Str) -> F64 {
   rest = text.cut_text(words).1 else panic("the text has those words")
   rest.cut(' ').0.replace(",", "").to_float() else panic("a number follows")
+}
+
+// Up to five calls. Most are at places that one route could string together, so that they interact.
+pub fn random_calls(seed: Int, journey: Journey) -> List<Call> {
+  var rng = random.new(~seed), calls = List<Call>(), stays = List<Stay>()
+  (count, steps) = (rng.between(1, 5), Int(journey.steps))
+  for index in 0..count {
+    step = rng.between(index * steps / count, (index + 1) * steps / count)
+    reachable = search.places_by_way_of(journey, stays)
+    is_on_the_way = step < reachable.size and rng.chance(0.85)
+    places = if is_on_the_way {
+      reachable[step]
+    } else {
+      Region.select(journey.land.grid, _ => true)
+    }
+
+    pixel = rng.choice(places.pixels()) else panic("no step of the search is empty")
+    if is_on_the_way { stays.push(Stay { pixel, first: step, last: step }) }
+    is_dated = index > 0 and rng.chance(0.5)
+    calls.push(Call {
+      name: "Place {index + 1}",
+      pixel,
+      earliest: if is_dated { step } else if rng.chance(0.2) { rng.below(steps + 1) } else { 0 },
+      latest: if is_dated or rng.chance(0.2) { step } else { steps },
+      rest: if rng.chance(0.3) { rng.below(4) } else { 0 },
+    })
+  }
+
+  calls
+}
+
+// A coarse belt, where the city keeps pace with the sun but can't get from dusk to dawn. Both pass
+// each place, so the date of one call decides which others the city can make.
+pub fn two_sided_world(seed: Int) -> Journey {
+  var rng = random.new(seed), journey = upright_world("#", 1.0)
+  journey.land = Land.from_drawing(Grid(12), ".\n.\n#\n#\n.\n.")
+  journey.planet.day = 12.0
+  journey.band = Band(-30.0 - 30.0 * rng.float(), 0.0)
+  journey.side = :either
+  journey.speed = 140.0 + 60.0 * rng.float()
+  journey.duration = 20.0
+  journey.steps = 20
+  journey
 }
