@@ -16,8 +16,17 @@ pub type Reason =
 
 pub type Fate = made(arrival: Int) | missed(Reason)
 
-pub fn Call.stay(self, arrival: Int) -> Stay {
-  Stay { pixel: @pixel, first: arrival, last: arrival + @rest }
+// Where the calls that are made hold the city.
+pub fn stays(calls: [Call], fates: [Fate]) -> List<Stay> {
+  var held = List<Stay>()
+  for index, fate in fates {
+    if fate is :made(arrival) {
+      call = calls[index]
+      held.push(Stay { pixel: call.pixel, first: arrival, last: arrival + call.rest })
+    }
+  }
+
+  held
 }
 
 // A city that was put there at this step could make the call.

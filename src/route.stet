@@ -1,17 +1,22 @@
 // Picks one route through the reachable places, by working back from the last step.
+import ./calls { Call, Fate, stays }
 import ./crossing
 import ./grid { Grid, Pixel }
 import ./journey { Journey }
 import ./light { Sky }
 import ./reach { Reach, Source }
 import ./region { Region, covers }
+import ./schedule
 import ./search { can_come_from, is_connected }
 
-// Both lists have an item for each step that some route lasts until.
+// `reachable` and `route` have an item for each step that some route lasts until, and `fates` has
+// one for each call.
 pub type Outcome {
   pub readonly journey: Journey,
   pub readonly reachable: List<Region>,
   pub readonly route: List<Pixel>,
+  pub readonly calls: List<Call>,
+  pub readonly fates: List<Fate>,
 }
   claim @route.size == @reachable.size
   // The route keeps every rule, and no route lasts longer.
@@ -56,13 +61,20 @@ pub fn Outcome.stray_before(self, step: Int) -> F64 {
   max(height - @journey.band.high, @journey.band.low - height)
 }
 
-pub fn plan(take journey: Journey) -> Outcome {
+pub fn plan(take journey: Journey, calls: [Call] = []) -> Outcome {
   claim identical(result.journey, old journey)
   claim result.route.size == search.reachable_places(old journey).size
 
   reachable = search.reachable_places(journey)
-  route = trace_back(journey, reachable)
-  Outcome { journey, reachable, route }
+  fates = schedule.decide(journey, reachable, calls)
+  held = stays(calls, fates)
+  route = if held.is_empty() {
+    trace_back(journey, reachable)
+  } else {
+    trace_back(journey, search.places_by_way_of(journey, held))
+  }
+
+  Outcome { journey, reachable, route, calls, fates }
 }
 
 fn trace_back(journey: Journey, reachable: [Region]) -> List<Pixel> {

@@ -1,4 +1,4 @@
-import ./worlds { belt, random_world, upright_world }
+import ./worlds { belt, random_calls, random_world, two_sided_world, upright_world }
 
 test "a route is on land, in the band and within the speed, and starts where it was told to" {
   for seed in 0..400 {
@@ -37,4 +37,27 @@ test "when all routes end, the one that lasts longest is kept" {
   expect outcome.fatal_step() == 19
   expect outcome.route[18].column == 37
   expect plan(upright_world(".", 60.0)).fatal_step() == 0
+}
+
+test "a route makes its calls in order, by fair moves, and lasts as long as without them" (
+  seed: Int,
+) {
+  journey = each(random_world(seed), two_sided_world(seed))
+  (outcome, plain) = (plan(journey, random_calls(seed, journey)), plan(journey))
+  route = outcome.route
+  expect route.size == plain.route.size and outcome.reachable == plain.reachable
+  for step, pixel in route {
+    expect plain.reachable[step].has(pixel)
+    expect step == 0 or journey.can_move(route[step - 1], pixel)
+  }
+
+  var free_from = 0
+  for index, call in outcome.calls {
+    :made(arrival) = outcome.fates[index] else continue
+    expect max(free_from, call.earliest) <= arrival <= call.latest
+    free_from = arrival + call.rest + 1
+    expect route[arrival..free_from].all(pixel => pixel == call.pixel)
+  }
+
+  if free_from == 0 { expect route == plain.route }
 }
