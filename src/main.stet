@@ -1,8 +1,10 @@
-// Reads the options and the drawing, and saves what the other modules make of them.
+// Reads the options, the drawing and the calls, and saves what the other modules make of them.
 import cli
 import io
 import system
 import ./atlas { MapCount }
+import ./call_list { CallsError }
+import ./calls { Call }
 import ./journey { Journey }
 import ./land { DrawingError }
 import ./options { Options, Refusal }
@@ -16,10 +18,15 @@ fn read_journey(options: Options) -> Journey {
   options.journey(drawing)
 }
 
-fn would_replace_drawing(options: Options, folder: Path) -> Bool {
-  drawing = options.seas else return false
-  io.is_same_file(drawing.path(), "{folder}/route.csv")
-    or io.is_same_file(drawing.path(), "{folder}/maps.svg")
+fn read_calls(options: Options, journey: Journey) -> List<Call> {
+  file = options.calls else return []
+  call_list.parse(journey, io.read_text(file.path()))
+}
+
+fn would_replace(input: cli.File?, folder: Path) -> Bool {
+  file = input else return false
+  io.is_same_file(file.path(), "{folder}/route.csv")
+    or io.is_same_file(file.path(), "{folder}/maps.svg")
 }
 
 fn save(outcome: Outcome, maps: MapCount, folder: Path) {
@@ -47,13 +54,22 @@ fn main() -> u8 {
     }
   }
 
-  folder: Path = options.out?.path() else default_folder
-  is_in_the_way = would_replace_drawing(options, folder) catch e { return report_error(3, "{e}") }
-  if is_in_the_way {
-    return report_error(2, "--seas would be saved over; use another --out")
+  calls = read_calls(options, journey) catch e {
+    return match e {
+      io.Error(error) => report_error(2, "{error}")
+      CallsError(mistake) => report_error(2, "--calls: {mistake.message()}")
+    }
   }
 
-  outcome = route.plan(journey)
+  folder: Path = options.out?.path() else default_folder
+  for (name, input) in [("--seas", options.seas), ("--calls", options.calls)] {
+    is_in_the_way = would_replace(input, folder) catch e { return report_error(3, "{e}") }
+    if is_in_the_way {
+      return report_error(2, "{name} would be saved over; use another --out")
+    }
+  }
+
+  outcome = route.plan(journey, calls)
   save(outcome, options.maps, folder) catch e { return report_error(3, "{e}") }
 
   Console.print(report.summary(outcome))

@@ -3,6 +3,8 @@ import random
 import server/scenarios { check_concurrent, main_host, read_file, run_command, write_file }
 import ./worlds { belt }
 
+const inland_seas: Str = embed "../examples/inland-seas.txt"
+
 fn with_tool(scene: fn()) {
   (sea, ocean) = ("............\n".repeat(4), ".\n".repeat(89))
   scenarios.run(
@@ -12,6 +14,8 @@ fn with_tool(scene: fn()) {
       ("belt", belt("#")),
       ("thin-belt", "{ocean}#\n#\n{ocean}"),
       ("strait", "{sea}###########.\n{sea}"),
+      ("ring", "{".\n".repeat(17)}#\n{".\n".repeat(18)}"),
+      ("inland-seas", inland_seas),
       ("ragged", "##\n#\n"),
     ],
     scene,
@@ -313,5 +317,189 @@ test "a sun that moves just the band's width in a step isn't cautioned" with sce
   with_tool(() => {
     run = run_command("--tilt 0 --eccentricity 0 --step 4 --width 36")
     expect run.exit_code == 0 and not run.stdout.contains("the sun can cross")
+  })
+}
+
+const on_the_ring = "--seas ring --tilt 0 --eccentricity 0 --width 72 --band -20 0"
+const by_inland_seas = "--seas inland-seas --width 48 --day 48 --step 1 --duration 6 --band -18 0"
+
+fn summary_with_calls(arguments: Str, calls: Str) -> Text {
+  write_file("story", calls)
+  run = run_command("{arguments} --calls story")
+  expect run.exit_code == 0
+  run.stdout
+}
+
+test "the city makes its calls, and rests for whole steps" with scenarios {
+  with_tool(() => {
+    calls = """
+      Salt Gate, 2, -132, rest 1.5
+
+        Smith & "Sons" ,3,172 , rest 1
+      """
+    expect summary_with_calls("{on_the_ring} --day 72 --step 1 --speed 25 --duration 24", calls)
+      == """
+        The city survives to day 24 (year 1, northern spring).
+        One route goes 11,664 km from 2.5°N 107.5°W to 2.5°N 147.5°E, at up to 23.14 km/h.
+        Calls at Salt Gate on day 5 (year 1, northern spring), and stays until day 7.
+        Calls at Smith & "Sons" on day 18 (year 1, northern spring), and stays until day 19.
+        In each step of 24 hours, the city can go 600 km. A pixel is 556 km tall.
+        Saved maps.svg and route.csv in twilight-maps.
+
+        """
+  })
+}
+
+test "a call that doesn't fit is missed, and the list goes on" with scenarios {
+  with_tool(() => {
+    calls = """
+      Far Wells, 3, 172, rest 3
+      Salt Gate, 2, -132
+      Last Inn, 2, 167
+      """
+    expect summary_with_calls("{on_the_ring} --day 72 --step 1 --speed 25 --duration 24", calls)
+      == """
+        The city survives to day 24 (year 1, northern spring).
+        One route goes 11,664 km from 2.5°N 107.5°W to 2.5°N 147.5°E, at up to 23.14 km/h.
+        Calls at Far Wells on day 16 (year 1, northern spring), and stays until day 19.
+        Misses Salt Gate: it doesn't fit after the calls before it.
+        Calls at Last Inn on day 20 (year 1, northern spring).
+        In each step of 24 hours, the city can go 600 km. A pixel is 556 km tall.
+        Caution: whole pixels may cost the city up to 100% of its speed. Try a larger --width.
+        Saved maps.svg and route.csv in twilight-maps.
+
+        """
+  })
+}
+
+test "a call is put off so that a later one can be made" with scenarios {
+  with_tool(() => {
+    calls = """
+      Old Mill, 2, -112
+      Salt Gate, 2, -132, from 30, rest 3
+      """
+    expect summary_with_calls("{on_the_ring} --day 72 --step 1 --speed 25 --duration 52", calls)
+      == """
+        The city survives to day 52 (year 1, northern spring).
+        One route goes 27,217 km from 2.5°N 92.5°E to 2.5°N 152.5°W, at up to 23.14 km/h.
+        Calls at Old Mill on day 41 (year 1, northern spring).
+        Calls at Salt Gate on day 45 (year 1, northern spring), and stays until day 48.
+        In each step of 24 hours, the city can go 600 km. A pixel is 556 km tall.
+        Saved maps.svg and route.csv in twilight-maps.
+
+        """
+  })
+}
+
+test "a call that would doom the city is missed" with scenarios {
+  with_tool(() => {
+    calls = """
+      Salt Gate, 34, 101
+      Old Mine, 26, 86, rest 1
+      Far Wells, 41, 71
+      """
+    expect summary_with_calls("{by_inland_seas} --speed 40 --start 25 100", calls) == """
+      The city survives to day 6 (year 1, northern spring).
+      One route goes 4,441 km from 26.25°N 101.25°E to 41.25°N 71.25°E, at up to 34.75 km/h.
+      Calls at Salt Gate on day 1 (year 1, northern spring).
+      Misses Old Mine: after calling there, all routes end on day 5 (year 1, northern spring).
+      Calls at Far Wells on day 6 (year 1, northern spring).
+      In each step of 24 hours, the city can go 960 km. A pixel is 834 km tall.
+      Caution: whole pixels may cost the city up to 100% of its speed. Try a larger --width.
+      Saved maps.svg and route.csv in twilight-maps.
+
+      """
+  })
+}
+
+test "a doomed city makes the calls that it can" with scenarios {
+  with_tool(() => {
+    calls = """
+      Salt Gate, -19, 79
+      Old Mine, -19, 71
+      Far Wells, -26, 71, rest 1
+      """
+    expect summary_with_calls("{by_inland_seas} --speed 36 --start -20 100", calls) == """
+      All routes end on day 6 (year 1, northern spring).
+      One of the last routes goes 3,993 km from 18.75°S 101.25°E to 26.25°S 71.25°E, at up to 34.75 km/h.
+      Calls at Salt Gate on day 3 (year 1, northern spring).
+      Calls at Old Mine on day 4 (year 1, northern spring).
+      Misses Far Wells: no route gets there in time.
+      In each step of 24 hours, the city can go 864 km. A pixel is 834 km tall.
+      Caution: whole pixels may cost the city up to 100% of its speed. Try a larger --width.
+      Saved maps.svg and route.csv in twilight-maps.
+
+      """
+  })
+}
+
+test "dates and rests that tie with a step as typed are equal to it" with scenarios {
+  with_tool(() => {
+    calls = """
+      Old Mill, 2, 77, by 0.3, rest 0.3, from 0.3
+      Stone Ford, 2, 57, from 1.1
+      Last Inn, 2, 52, from 1.1, by 1.1
+      """
+    expect summary_with_calls(
+      "{on_the_ring} --day 7.2 --step 0.1 --speed 250 --duration 1.2 --side dusk",
+      calls,
+    ) == """
+      The city survives to day 1.2 (year 1, northern spring).
+      One route goes 4,999 km from 2.5°N 92.5°E to 2.5°N 47.5°E, at up to 231.44 km/h.
+      Calls at Old Mill on day 0.3 (year 1, northern spring), and stays until day 0.6.
+      Misses Stone Ford: it isn't in the chosen twilight for long enough within its dates.
+      Calls at Last Inn on day 1.1 (year 1, northern spring).
+      In each step of 2.4 hours, the city can go 600 km. A pixel is 556 km tall.
+      Saved maps.svg and route.csv in twilight-maps.
+
+      """
+  })
+}
+
+test "calls that no speed would help leave the route as it was, with no caution" with scenarios {
+  with_tool(() => {
+    calls = """
+      Pearl Bank, 0.2, 30.2
+      Midyear Fair, 0.2, -60.2, from 100, by 100.2
+      Long Halt, 0.2, -60.2, rest 10
+      """
+    expect summary_with_calls("", calls) == """
+      The city survives to day 360 (year 2, northern spring).
+      One route goes 78,468 km from 68.75°S 107.75°W to 42.25°S 98.25°E, at up to 15.99 km/h.
+      Misses Pearl Bank: it's at sea.
+      Misses Midyear Fair: no time step is within its dates.
+      Misses Long Halt: it isn't in the chosen twilight for long enough within its dates.
+      In each step of 41.54 hours, the city can go 664.6 km. A pixel is 55.6 km tall.
+      Saved maps.svg and route.csv in twilight-maps.
+
+      """
+  })
+}
+
+test "a bad list of calls is explained, and nothing is written" with scenarios {
+  (file, message) = each(
+    ("backward", "--calls: line 3: from is after by"),
+    ("blank", "--calls: the file has no calls"),
+    ("latin", "UTF-8"),
+    ("missing", "no such file or folder"),
+  )
+  with_tool(() => {
+    write_file("backward", "Salt Gate, 2, -132\n\nFar Wells, 3, 172, from 20, by 10\n")
+    write_file("blank", "\n \n")
+    write_file("latin", concat([[0xe9], ", 0, 0"]))
+    run = run_command("--width 72 --calls {file}")
+    expect run.exit_code == 2 and run.stdout == ""
+    expect run.stderr.contains(message)
+    expect read_file("twilight-maps/route.csv") is none
+  })
+}
+
+test "the list of calls is never saved over" with scenarios {
+  list = each("out/route.csv", "out/maps.svg")
+  with_tool(() => {
+    write_file(list, "Gate, 0, 0")
+    run = run_command("--width 8 --step 90 --calls {list} -o {each("out", "./out/")}")
+    expect read_file(list) == "Gate, 0, 0"
+    expect run.exit_code == 2 and run.stderr.contains("--calls would be saved over")
   })
 }

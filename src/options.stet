@@ -26,11 +26,14 @@ pub data Options {
   band: (Height, Height) = (-12.0, 0.0),  // the sun's heights in twilight, if not -12° to 0°
   side: Side = :either,  // which twilight the city may use
   start: (Latitude, Longitude)?,  // where the city starts, if not just anywhere
+  // places to call at in order, one on each line: NAME, NORTH, EAST, and any of rest DAYS, from
+  // DAYS, by DAYS
+  calls: cli.File?,
   duration: Positive?,  // how long the city has to last, if not one orbit
-  step: Positive?,  // the longest time step, if not one that suits the sun and the city
-  width: Width = 720,  // the map's width
-  maps: MapCount = 9,  // how many dates to draw (at least 1)
-  out: cli.File?,  // the folder to write to, if not twilight-maps
+  step: Positive?,      // the longest time step, if not one that suits the sun and the city
+  width: Width = 720,   // the map's width
+  maps: MapCount = 9,   // how many dates to draw (at least 1)
+  out: cli.File?,       // the folder to write to, if not twilight-maps
 } where band.0 < band.1, "--band needs the lower height first"
 
 pub Options is cli.Cli {

@@ -9,6 +9,7 @@ fn upright() -> Options {
     width: 72,
     seas: none,
     start: none,
+    calls: none,
     duration: none,
     step: none,
     out: none,

@@ -1,4 +1,5 @@
 // The outcome in words and numbers.
+import ./calls { Call, Fate, Reason }
 import ./grid { Grid, Pixel, Width }
 import ./journey { Journey }
 import ./light { Band }
@@ -26,14 +27,17 @@ fn move_speed(journey: Journey, km: F64, places: Int) -> Text {
   if rounded > journey.speed { journey.speed.without_exponent() } else { text }
 }
 
+// It has enough decimal places to tell one step from the next.
+pub fn day(journey: Journey, step: Int) -> Text {
+  places = (-journey.time(1).log10()).ceil().to_int_clamped(2, 100)
+  "day {number(journey.time(step), places)}"
+}
+
 pub fn date(journey: Journey, step: Int) -> Text {
   time = journey.time(step)
   year = number((past_rounding(time) / journey.planet.year).floor() + 1.0, 0)
   season = journey.planet.northern_season(past_rounding(time))
-
-  // It has enough decimal places to tell one step from the next.
-  places = (-journey.time(1).log10()).ceil().to_int_clamped(2, 100)
-  "day {number(time, places)} (year {year}, northern {season.name})"
+  "{day(journey, step)} (year {year}, northern {season.name})"
 }
 
 pub fn place(grid: Grid, pixel: Pixel) -> Text {
@@ -68,6 +72,31 @@ pub fn itinerary(outcome: Outcome) -> Text? {
   "{which} goes {length} km from {first} to {last}, at up to {top_speed} km/h."
 }
 
+fn explain(journey: Journey, reason: Reason) -> Text {
+  match reason {
+    :at_sea => "it's at sea"
+    :no_step => "no time step is within its dates"
+    :no_twilight => "it isn't in the chosen twilight for long enough within its dates"
+    :out_of_reach => "no route gets there in time"
+    :fatal(step) => "after calling there, all routes end on {date(journey, step)}"
+    :crowded_out => "it doesn't fit after the calls before it"
+  }
+}
+
+fn call_line(journey: Journey, call: Call, fate: Fate) -> Text {
+  match fate {
+    :made(arrival) if call.rest == 0 => "Calls at {call.name} on {date(journey, arrival)}."
+    :made(arrival) => "Calls at {call.name} on {date(journey, arrival)}, and stays until {day(journey, arrival + call.rest)}."
+    :missed(reason) => "Misses {call.name}: {explain(journey, reason)}."
+  }
+}
+
+pub fn call_lines(outcome: Outcome) -> List<Text> {
+  List.filled_by(outcome.calls.size, index => {
+    call_line(outcome.journey, outcome.calls[index], outcome.fates[index])
+  })
+}
+
 const halfway_words = "Caution: halfway through a move, this route is "
 
 spec fn leaves_band(outcome: Outcome) -> Bool {
@@ -98,11 +127,18 @@ fn is_narrow(band: Band, map_width: Width) -> Bool {
   band.width_past_rounding() < 360.0 / F64(map_width)
 }
 
-// None unless the twilight left a moving city behind. A move has to end at a pixel's center that's
-// in reach, so it can fall short by as much as a pixel's diagonal.
+// A faster city might have made the call.
+fn is_for_want_of_speed(fate: Fate) -> Bool {
+  fate is :missed(:out_of_reach | :fatal(_) | :crowded_out)
+}
+
+// None unless a moving city was left behind by the twilight, or was too slow for a call. A move has
+// to end at a pixel's center that's in reach, so it can fall short by as much as a pixel's
+// diagonal.
 fn pixel_caution(outcome: Outcome) -> Text? {
   journey = outcome.journey
-  if outcome.fatal_step() is none | some(0) or journey.speed == 0.0 { return none }
+  if outcome.fatal_step() == 0 or journey.speed == 0.0 { return none }
+  if outcome.fatal_step() is none and not outcome.fates.any(is_for_want_of_speed) { return none }
   share = 2.0.sqrt() * journey.pixel_km() / journey.step_km()
   percent = number(min((100.0 * share).ceil(), 100.0), 0)
   "Caution: whole pixels may cost the city up to {percent}% of its speed. Try a larger --width."
@@ -147,6 +183,7 @@ pub fn summary(outcome: Outcome) -> Text {
   journey = outcome.journey
   var lines: List<Text> = [verdict(outcome)]
   if itinerary(outcome) is some(line) { lines.push(line) }
+  lines.append(call_lines(outcome))
   (hours, km) = (measure(journey.step_hours(), 2), measure(journey.step_km(), 1))
   pixel = measure(journey.pixel_km(), 1)
   lines.push("In each step of {hours} hours, the city can go {km} km. A pixel is {pixel} km tall.")

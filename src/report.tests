@@ -2,7 +2,7 @@ import random
 import ./grid { Direction, direction }
 import ./planet { Season }
 import ./route { plan }
-import ./worlds { belt, number_after, random_world, shrunken_world, upright_world }
+import ./worlds { belt, number_after, random_calls, random_world, shrunken_world, upright_world }
 
 test "numbers lose only the zeros after the point" {
   expect [100.0, 1.5, -0.001].map(value => number(value, 2)) == ["100", "1.5", "0"]
@@ -247,4 +247,16 @@ test "rounding never cautions a sun that moves just the band's width" (seed: Int
 
   journey.planet.day = F64(day)
   expect not is_sun_cautioned(journey, Band(F64(low) / 10.0, F64(low + tenths) / 10.0))
+}
+
+test "a call that's missed for want of speed cautions a moving city that could start" (seed: Int) {
+  world = random_world(seed)
+  journey = Journey { ..world, speed: each(world.speed, 0.0) }
+  outcome = plan(journey, random_calls(seed, journey))
+  text = summary(outcome)
+  is_slow = ["no route gets there", "all routes end", "doesn't fit", "All routes end"].any(
+    words => text.contains(words)
+  )
+  expect (cautioned_percent(outcome) is not none)
+    == (is_slow and journey.speed > 0.0 and not outcome.route.is_empty())
 }
