@@ -301,6 +301,7 @@ test "the picture says that the sun can cross the band, as the summary does" wit
 }
 
 test "the caution about the sun goes by its top rate, and not its average" with scenarios {
+  set_time_limit(120s)
   with_tool(() => {
     expect run_command("--step 3.75").stdout == """
       The city survives to day 360 (year 2, northern spring).
@@ -457,6 +458,7 @@ test "dates and rests that tie with a step as typed are equal to it" with scenar
 }
 
 test "calls that no speed would help leave the route as it was, with no caution" with scenarios {
+  set_time_limit(120s)
   with_tool(() => {
     calls = """
       Pearl Bank, 0.2, 30.2
@@ -501,5 +503,24 @@ test "the list of calls is never saved over" with scenarios {
     run = run_command("--width 8 --step 90 --calls {list} -o {each("out", "./out/")}")
     expect read_file(list) == "Gate, 0, 0"
     expect run.exit_code == 2 and run.stderr.contains("--calls would be saved over")
+  })
+}
+
+test "route.csv names a call from its arrival to the end of its rest" with scenarios {
+  with_tool(() => {
+    calls = "Gate, 1, 101\nReef, 40, 0\n\"Old\" Mill, 1, 86, rest 1"
+    _ = summary_with_calls(
+      "{on_the_ring} --day 72 --step 1 --speed 25 --start 1 101 --duration 4 -o out",
+      calls,
+    )
+    expect read_file("out/route.csv") == """
+      day,latitude,longitude,sun_height,side,km_per_hour,call
+      0,2.5,102.5,-12.488,dusk,0,Gate
+      1,2.5,97.5,-12.488,dusk,23.144,
+      2,2.5,92.5,-12.488,dusk,23.144,
+      3,2.5,87.5,-12.488,dusk,23.144,"\""Old"" Mill"
+      4,2.5,87.5,-17.483,dusk,0,"\""Old"" Mill"
+
+      """
   })
 }

@@ -1,4 +1,5 @@
 // The outcome in words and numbers.
+import csv
 import ./calls { Call, Fate, Reason }
 import ./grid { Grid, Pixel, Width }
 import ./journey { Journey }
@@ -196,13 +197,26 @@ proof fn joining_loses_no_line(lines: [Text]) {
   claim every line in lines { lines.join("\n").contains(line) }
 }
 
+// For each stop of the route, the name of the call that the city is making there, or no text.
+fn call_names(outcome: Outcome) -> List<Text> {
+  var names: List<Text> = List.filled(outcome.route.size, "")
+  for index, call in outcome.calls {
+    :made(arrival) = outcome.fates[index] else continue
+    for step in arrival..=arrival + call.rest { names[step] = call.name }
+  }
+
+  names
+}
+
 pub fn route_csv(outcome: Outcome) -> Text {
   journey = outcome.journey
   grid = journey.land.grid
-  var csv = "day,latitude,longitude,sun_height,side,km_per_hour\n"
+  (has_calls, names) = (not outcome.calls.is_empty(), call_names(outcome))
+  var text =
+    "day,latitude,longitude,sun_height,side,km_per_hour{if has_calls { ",call" } else { "" }}\n"
   for step, pixel in outcome.route {
     sky = journey.sky(step)
-    cells: List<Text> = [
+    var cells: List<Text> = [
       number(journey.time(step), places_for(journey.time(1), 6)),
       number(grid.latitude(pixel.row).to_degrees(), 6),
       number(grid.longitude(pixel.column).to_degrees(), 6),
@@ -210,8 +224,9 @@ pub fn route_csv(outcome: Outcome) -> Text {
       if sky.is_on_side(grid.center(pixel), :dusk) { "dusk" } else { "dawn" },
       move_speed(journey, outcome.km_to(step), 3),
     ]
-    csv.add("{cells.join(",")}\n")
+    if has_calls { cells.push(names[step]) }
+    csv.add_exact_row(edit text, cells, ',', line_ending: :lf)
   }
 
-  csv
+  text
 }

@@ -260,3 +260,11 @@ test "a call that's missed for want of speed cautions a moving city that could s
   expect (cautioned_percent(outcome) is not none)
     == (is_slow and journey.speed > 0.0 and not outcome.route.is_empty())
 }
+
+test "any name reads back whole from the route's last column" (name: Text) {
+  pixel = Pixel { row: 17, column: 54 }
+  call = Call { name, pixel, earliest: 0, latest: 0, rest: 0 }
+  outcome = plan(Journey { ..upright_world("#", 0.0), start: pixel }, [call])
+  rows = csv.rows(route_csv(outcome), ',')
+  expect rows.map(row => row[6..]) == [["call"], [name], [""]]
+}
