@@ -3,6 +3,7 @@ import markup
 import ./grid { Pixel }
 import ./journey { Journey }
 import ./light { Light, Sky }
+import ./marks
 import ./region { Region, covers }
 import ./report { number }
 import ./route { Outcome }
@@ -11,7 +12,7 @@ import ./view { View }
 const margin = 30
 const gap = 20
 const page_width = 2 * margin + 2 * gap + View.all.sum(each => each.width)
-const header_height = 160  // This has room for one caution.
+const legend_height = 42
 const caution_height = 20
 const row_height = view.height + 60
 
@@ -252,12 +253,16 @@ const style: Html = """
   </style>
   """
 
+fn whole(length: F64) -> Int { length.ceil().to_int() else panic("a drawing is finite") }
+
 pub fn draw(outcome: Outcome, maps: MapCount) -> Text {
   journey = outcome.journey
   steps = steps_to_show(outcome.route.size, maps)
   cautions = report.cautions(outcome)
-  shift = max(cautions.size - 1, 0) * caution_height
-  rows_top = header_height + shift
+  shift = max(cautions.size - 1, 0) * caution_height  // There's always room for one.
+  list = marks.draw_list(outcome, F64(margin), F64(108 + shift), F64(page_width - 2 * margin))
+  legend_top = whole(list.bottom) + 10
+  rows_top = legend_top + legend_height
   var rows = List<Html>()
   if overview(outcome, steps) is some(scene) { rows.push(draw_row(journey, scene, rows_top)) }
   for index in 0..steps.size {
@@ -267,16 +272,17 @@ pub fn draw(outcome: Outcome, maps: MapCount) -> Text {
 
   height = rows_top + rows.size * row_height
   radius = view.height / 2
+  calls_style: Html = if outcome.calls.is_empty() { "" } else { marks.style }
   page: Html = """
     <svg xmlns='http://www.w3.org/2000/svg' viewBox='0 0 {page_width} {height}' width='{page_width}' height='{height}'>
     <title>Following the Twilight</title>
-    {style}
+    {style}{calls_style}
     <clipPath id='flat'><rect width='{View.flat.width}' height='{view.height}'/></clipPath>
     <clipPath id='polar'><circle cx='{radius}' cy='{radius}' r='{radius}'/></clipPath>
     <rect width='100%' height='100%' fill='#0b0e1c'/>
     <text x='{margin}' y='{62 + shift}' class='verdict'>{report.verdict(outcome)}</text>{draw_cautions(cautions)}
     <text x='{margin}' y='{94 + shift}' class='detail'>{describe(journey)}</text>
-    {draw_legend(118 + shift)}
+    {list.shapes}{draw_legend(legend_top)}
     {rows}</svg>
 
     """

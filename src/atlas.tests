@@ -1,7 +1,7 @@
 import ./light { Band }
 import ./planet { Planet }
 import ./route { plan }
-import ./worlds { belt, number_after, random_world, shrunken_world, upright_world }
+import ./worlds { belt, number_after, random_calls, random_world, shrunken_world, upright_world }
 
 test "the dates are evenly spaced, end with the route, and don't repeat" {
   expect steps_to_show(101, 5) == [0, 25, 50, 75, 100]
@@ -71,4 +71,15 @@ test "the picture has just the summary's cautions, in the same words and order" 
   (svg, summary) = (draw(outcome, 1), report.summary(outcome))
   expect svg.split_in(ascii_set("<>")).filter(text => text.starts_with("Caution"))
     == summary.lines().filter(line => line.starts_with("Caution"))
+}
+
+fn texts_in(svg: Str) -> List<Str> { svg.split_in(ascii_set("<>")).list() }
+
+test "the picture has just the summary's lines about calls, in order" (seed: Int) {
+  journey = random_world(seed)
+  outcome = plan(journey, random_calls(seed, journey))
+  (svg, summary) = (draw(outcome, 1).replace("&#39;", "'"), report.summary(outcome))
+  listed = texts_in(svg).filter(text => text.starts_with("Calls at") or text.starts_with("Misses"))
+  expect listed.size == outcome.calls.size
+  expect summary.contains("\n{listed.join("\n")}\nIn each step")
 }
