@@ -3,18 +3,20 @@ import markup
 import ./grid { Pixel }
 import ./journey { Journey }
 import ./light { Light, Sky }
-import ./marks
+import ./marks { Drawing, Site }
 import ./region { Region, covers }
 import ./report { number }
 import ./route { Outcome }
-import ./view { View }
+import ./view { Point, View }
 
 const margin = 30
 const gap = 20
 const page_width = 2 * margin + 2 * gap + View.all.sum(each => each.width)
-const legend_height = 42
+const legend_height = 42.0
 const caution_height = 20
-const row_height = view.height + 60
+const row_margin = 60.0  // for a row's title, and the gap below it
+
+const nowhere_to_stand = "The city has nowhere to stand."
 
 table Paint     | color: Str | label: Str {
   day_land      | "#eadfb4"  | "Day"
@@ -46,6 +48,7 @@ data Scene {
   layers: List<Layer>,
   legs: List<Leg>,
   markers: List<Marker>,
+  sites: List<Site> = [],
 }
 
 pub type MapCount = Int where it >= 1, "must be 1 or more"
@@ -119,7 +122,7 @@ fn dated_scene(outcome: Outcome, steps: [Int], index: Int) -> Scene {
   sky = journey.sky(step)
   var scene = Scene {
     title: "{index + 1}. On {report.date(journey, step)}",
-    detail: "The city has nowhere to stand.",
+    detail: nowhere_to_stand,
     layers: light_layers(journey, sky),
     legs: [],
     markers: [],
@@ -140,18 +143,22 @@ fn dated_scene(outcome: Outcome, steps: [Int], index: Int) -> Scene {
 }
 
 fn overview(outcome: Outcome, steps: [Int]) -> Scene? {
+  if outcome.route.is_empty() and outcome.calls.is_empty() { return none }
+
   land = outcome.journey.land
   var scene = Scene {
     title: "The whole route",
-    detail: try report.itinerary(outcome),
+    detail: report.itinerary(outcome) else nowhere_to_stand,
     layers: [
       Layer { paint: :night_sea, region: Region.select(land.grid, _ => true) },
       Layer { paint: :night_land, region: Region.select(land.grid, pixel => land.has(pixel)) },
     ],
     legs: [],
     markers: [],
+    sites: marks.sites(outcome),
   }
 
+  if outcome.route.is_empty() { return scene }
   for index, step in steps {
     hue = (80 - 250 * index / steps.size).floor_mod(360)  // From yellow, through red, to blue.
     scene.legs.push(Leg { color: "hsl({hue},100%,72%)", stops: leg_stops(outcome, steps, index) })
@@ -161,9 +168,9 @@ fn overview(outcome: Outcome, steps: [Int]) -> Scene? {
   scene
 }
 
-fn draw_map(journey: Journey, scene: Scene, seen: View) -> Html {
+fn draw_map(journey: Journey, scene: Scene, seen: View) -> Drawing {
   grid = journey.land.grid
-  var shapes = List<Html>(), markers = List<Html>()
+  var shapes = List<Html>(), markers = List<Html>(), points = List<Point>()
   for layer in scene.layers {
     path = seen.area_path(grid, layer.region)
     shapes.push("<path class='area {layer.paint.name}' fill='{layer.paint.color}' d='{path}'/>\n")
@@ -180,37 +187,48 @@ fn draw_map(journey: Journey, scene: Scene, seen: View) -> Html {
   for marker in scene.markers {
     place = grid.center(marker.pixel)
     if not seen.shows(place) { continue }
+    points.push(seen.point(place))
     (x, y) = (number(seen.point(place).x, 2), number(seen.point(place).y, 2))
     markers.push("""
       <g class='city' transform='translate({x} {y})'><circle r='8'/><text y='4'>{marker.label}</text></g>
       """)
   }
 
-  if seen == :flat { return "<g clip-path='url(#flat)'>{shapes}</g>{markers}" }
-  "<g clip-path='url(#polar)'>{shapes}</g>{markers}<text class='detail' y='14'>{seen.title}</text>"
-}
-
-fn draw_row(journey: Journey, scene: Scene, top: Int) -> Html {
-  var maps = List<Html>(), left = 0
-  for seen in View.all {
-    maps.push("<g transform='translate({left} 32)'>{draw_map(journey, scene, seen)}</g>\n")
-    left += seen.width + gap
+  sites = marks.draw_sites(grid, scene.sites, seen, points)
+  map: Html = if seen == :flat {
+    "<g clip-path='url(#flat)'>{shapes}</g>{sites.shapes}{markers}"
+  } else {
+    "<g clip-path='url(#polar)'>{shapes}</g>{sites.shapes}{markers}<text class='detail' y='14'>{seen.title}</text>"
   }
 
-  """
-    <g transform='translate({margin} {top})'>
+  Drawing { shapes: [map], bottom: sites.bottom }
+}
+
+// Adds a row at the bottom of the page. It's taller than its maps if some names didn't fit on them.
+fn add_row(edit rows: Drawing, journey: Journey, scene: Scene) {
+  var maps = List<Html>(), left = 0, height = 0.0
+  for seen in View.all {
+    map = draw_map(journey, scene, seen)
+    maps.push("<g transform='translate({left} 32)'>{map.shapes}</g>\n")
+    left += seen.width + gap
+    height = max(height, map.bottom)
+  }
+
+  rows.shapes.push("""
+    <g transform='translate({margin} {rows.bottom})'>
     <text y='20' class='date'>{scene.title}<tspan class='detail' dx='16'>{scene.detail}</tspan></text>
     {maps}</g>
 
-    """
+    """)
+  rows.bottom += height + row_margin
 }
 
-fn draw_legend(top: Int) -> List<Html> {
+fn draw_legend(top: F64) -> List<Html> {
   var keys = List<Html>(), left = margin
   for paint in Paint.all {
     keys.push("""
       <rect x='{left}' y='{top}' width='22' height='16' fill='{paint.color}' stroke='#4a5170'/>
-      <text x='{left + 29}' y='{top + 13}' class='detail'>{paint.label}</text>
+      <text x='{left + 29}' y='{top + 13.0}' class='detail'>{paint.label}</text>
       """)
     left += 52 + 7 * paint.label.size
   }
@@ -253,24 +271,20 @@ const style: Html = """
   </style>
   """
 
-fn whole(length: F64) -> Int { length.ceil().to_int() else panic("a drawing is finite") }
-
 pub fn draw(outcome: Outcome, maps: MapCount) -> Text {
   journey = outcome.journey
   steps = steps_to_show(outcome.route.size, maps)
   cautions = report.cautions(outcome)
   shift = max(cautions.size - 1, 0) * caution_height  // There's always room for one.
   list = marks.draw_list(outcome, F64(margin), F64(108 + shift), F64(page_width - 2 * margin))
-  legend_top = whole(list.bottom) + 10
-  rows_top = legend_top + legend_height
-  var rows = List<Html>()
-  if overview(outcome, steps) is some(scene) { rows.push(draw_row(journey, scene, rows_top)) }
+  legend_top = list.bottom + 10.0
+  var rows = Drawing { shapes: [], bottom: legend_top + legend_height }
+  if overview(outcome, steps) is some(scene) { add_row(edit rows, journey, scene) }
   for index in 0..steps.size {
-    top = rows_top + rows.size * row_height
-    rows.push(draw_row(journey, dated_scene(outcome, steps, index), top))
+    add_row(edit rows, journey, dated_scene(outcome, steps, index))
   }
 
-  height = rows_top + rows.size * row_height
+  height = rows.bottom
   radius = view.height / 2
   calls_style: Html = if outcome.calls.is_empty() { "" } else { marks.style }
   page: Html = """
@@ -283,7 +297,7 @@ pub fn draw(outcome: Outcome, maps: MapCount) -> Text {
     <text x='{margin}' y='{62 + shift}' class='verdict'>{report.verdict(outcome)}</text>{draw_cautions(cautions)}
     <text x='{margin}' y='{94 + shift}' class='detail'>{describe(journey)}</text>
     {list.shapes}{draw_legend(legend_top)}
-    {rows}</svg>
+    {rows.shapes}</svg>
 
     """
   page.xml()

@@ -1,3 +1,4 @@
+import ./calls { Call }
 import ./light { Band }
 import ./planet { Planet }
 import ./route { plan }
@@ -82,4 +83,21 @@ test "the picture has just the summary's lines about calls, in order" (seed: Int
   listed = texts_in(svg).filter(text => text.starts_with("Calls at") or text.starts_with("Misses"))
   expect listed.size == outcome.calls.size
   expect summary.contains("\n{listed.join("\n")}\nIn each step")
+}
+
+test "each place is named on the flat map and on its own pole's, route or no route" (seed: Int) {
+  world = random_world(seed)
+  journey = Journey { ..world, band: each(world.band, Band(89.99, 90.0)) }
+  outcome = plan(journey, random_calls(seed, journey))
+  texts = texts_in(draw(outcome, 2)).map(text => copy text)
+  for call in outcome.calls {
+    is_on_equator = journey.land.grid.latitude(call.pixel.row) == 0.0
+    expect texts.count(text => text == call.name) == if is_on_equator { 3 } else { 2 }
+  }
+}
+
+test "calls with the same name, pixel and result share one mark" {
+  call = Call { name: "Reef", pixel: Pixel { row: 3, column: 3 }, earliest: 0, latest: 9, rest: 0 }
+  svg = draw(plan(upright_world(belt("#"), 0.0), [call, call, call]), 1)
+  expect (svg.count(">Reef<"), svg.count("Misses Reef")) == (2, 3)
 }

@@ -56,11 +56,12 @@ fn frames_near(place: Point, size: Point, map_size: Point) -> List<Frame> {
   frames
 }
 
-// A short line is best, but a line through another name is worse than a long one.
-fn awkwardness(label: Label, others: [Label]) -> F64 {
-  crossings =
+// A short line is best, but one through an obstacle can mislead, and one through a name is worse.
+fn awkwardness(label: Label, others: [Label], obstacles: [Frame]) -> F64 {
+  names =
     others.count(other => label.leads_through(other.frame) or other.leads_through(label.frame))
-  (label.tip() - label.place).length() + 200.0 * F64(crossings)
+  things = obstacles.count(obstacle => label.leads_through(obstacle))
+  (label.tip() - label.place).length() + 15.0 * F64(things) + 200.0 * F64(names)
 }
 
 // Adds a label that covers none of the `obstacles` or the other labels. If the map has no room for
@@ -76,7 +77,7 @@ pub fn add(
   choices = frames_near(place, size, map_size)
     .filter(frame => not taken.any(other => other.overlaps(frame)))
     .map(frame => Label { place, frame })
-  if choices.min_by(label => awkwardness(label, labels)) is some(best) {
+  if choices.min_by(label => awkwardness(label, labels, obstacles)) is some(best) {
     labels.push(best)
     return
   }

@@ -2,10 +2,12 @@
 import markup
 import vectors { vec2 }
 import ./calls { Fate }
+import ./grid { Grid, Pixel }
+import ./labels { Frame, Label }
 import ./lettering { Block, line_height }
-import ./report { number }
+import ./report
 import ./route { Outcome }
-import ./view { Point }
+import ./view { Point, View, coordinates }
 
 // These differ in shape as well as in color, and neither color is one of the route's.
 table Kind | label: Str {
@@ -17,12 +19,16 @@ fn Kind.new(fate: Fate) -> Kind {
   if fate is :made(_) { :made } else { :missed }
 }
 
-const mark_radius = 5.0
+const mark_radius = 6.0
+const marker_room = 10.0  // A date's marker, with its outline, is within this radius.
+const padding = 3.0       // on each side of a name
+const name_width = 320.0  // A name has to fit on a polar map.
 
 pub const style: Html = """
   <style>
   .lettering \{ font: 13px Menlo, 'DejaVu Sans Mono', Consolas, monospace; stroke: #0b0e1c; stroke-width: 3.5; stroke-linejoin: round; paint-order: stroke }
   .mark \{ stroke: #0b0e1c; stroke-width: 1.2 }
+  .leader \{ fill: none; stroke: #f4ead2; stroke-width: 0.8 }
   .made \{ fill: #5dfca0 }
   .missed \{ fill: #ffffff }
   .lettering.missed \{ font-style: italic }
@@ -31,14 +37,14 @@ pub const style: Html = """
 
 // A diamond for a call that's made, and a cross for one that's missed.
 fn draw_mark(kind: Kind, at: Point, radius: F64) -> Html {
-  (r, arm) = (radius, radius - 1.5)
+  arm = radius - 1.5
   path = match kind {
-    :made => "M0 -{r + 1.0}L{r + 1.0} 0 0 {r + 1.0} -{r + 1.0} 0Z"
+    :made => "M0 -{radius}L{radius} 0 0 {radius} -{radius} 0Z"
     :missed => "M-1.5 -1.5v-{arm}h3v{arm}h{arm}v3h-{arm}v{arm}h-3v-{arm}h-{arm}v-3Z"
   }
 
   turn = if kind == :missed { 45 } else { 0 }
-  "<path class='mark {kind.name}' transform='translate({number(at.x, 2)} {number(at.y, 2)}) rotate({turn})' d='{path}'/>\n"
+  "<path class='mark {kind.name}' transform='translate({coordinates(at)}) rotate({turn})' d='{path}'/>\n"
 }
 
 // Something that's drawn, and how far down the page it reaches.
@@ -57,4 +63,54 @@ pub fn draw_list(outcome: Outcome, left: F64, top: F64, width: F64) -> Drawing {
   }
 
   list
+}
+
+// A place to mark on the maps.
+pub type Site { name: Text, pixel: Pixel, kind: Kind }
+
+pub fn sites(outcome: Outcome) -> List<Site> {
+  var found = List<Site>()
+  for index, call in outcome.calls {
+    found.push_unique(Site { name: call.name, pixel: call.pixel, kind: Kind(outcome.fates[index]) })
+  }
+
+  found
+}
+
+// The dates' markers go on top, so a mark that's under one is made large enough to show around it.
+fn radius_at(place: Point, markers: [Point]) -> F64 {
+  is_under = markers.any(marker => (marker - place).length() < marker_room)
+  if is_under { marker_room + 4.0 } else { mark_radius }
+}
+
+// Each site that the view shows has a mark, and a line to its name. `markers` are the dates'.
+pub fn draw_sites(grid: Grid, all_sites: [Site], seen: View, markers: [Point]) -> Drawing {
+  shown = all_sites.filter(site => seen.shows(grid.center(site.pixel)))
+  places = shown.map(site => seen.point(grid.center(site.pixel)))
+  var obstacles = markers.map(marker => Frame.around(marker, marker_room))
+    + places.map(place => Frame.around(place, radius_at(place, markers) + 1.0))
+
+  // its title
+  if seen != :flat {
+    obstacles.push(Frame { corner: vec2(0.0, 0.0), size: vec2(48.0, 20.0) })
+  }
+
+  map_size = vec2(F64(seen.width), F64(view.height))
+  var placed = List<Label>(), bottom = map_size.y
+  var leaders = List<Html>(), marks = List<Html>(), names = List<Html>()
+  for index, site in shown {
+    (place, block) = (places[index], Block(site.name, name_width))
+    size = vec2(block.width() + 2.0 * padding, block.height())
+    labels.add(edit placed, place, size, map_size, obstacles)
+    label = placed[index]
+    leaders.push("<path class='leader' d='M{coordinates(place)}L{coordinates(label.tip())}'/>\n")
+
+    // A large mark goes underneath, so that it hides no small one.
+    radius = radius_at(place, markers)
+    marks.insert(if radius > mark_radius { 0 } else { index }, draw_mark(site.kind, place, radius))
+    names.append(block.draw(site.kind.name, label.frame.corner.x + padding, label.frame.corner.y))
+    bottom = max(bottom, label.frame.bottom().ceil())
+  }
+
+  Drawing { shapes: leaders + marks + names, bottom }
 }

@@ -40,7 +40,7 @@ pub fn View.shows(self, place: Direction) -> Bool {
   }
 }
 
-fn coordinates(point: Point) -> Text { "{number(point.x, 2)} {number(point.y, 2)}" }
+pub fn coordinates(point: Point) -> Text { "{number(point.x, 2)} {number(point.y, 2)}" }
 
 // Meridians and parallels, every 30°. In a polar view they have to be clipped.
 pub fn View.graticule_path(self) -> Text {
