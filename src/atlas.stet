@@ -14,6 +14,7 @@ const gap = 20
 const page_width = 2 * margin + 2 * gap + View.all.sum(each => each.width)
 const legend_height = 42.0
 const caution_height = 20
+const key_height = 26.0
 const row_margin = 60.0  // for a row's title, and the gap below it
 
 const nowhere_to_stand = "The city has nowhere to stand."
@@ -236,6 +237,25 @@ fn draw_legend(top: F64) -> List<Html> {
   keys
 }
 
+// The marks for calls, and then the route's legs from first to last, in their colors.
+fn draw_route_key(outcome: Outcome, legs: [Leg], top: F64) -> List<Html> {
+  var shapes = marks.draw_key(F64(margin), top)
+  drawn = legs.filter(leg => leg.stops.size > 1)
+  if drawn.is_empty() { return shapes }
+
+  (left, width) = (F64(margin) + marks.key_width, 160.0)
+  for index, leg in drawn {
+    x = number(left + width * F64(index) / F64(drawn.size), 2)
+    shapes.push("<path class='leg' stroke='{leg.color}' d='M{x} {top + 8.0}H{left + width}'/>\n")
+  }
+
+  last_day = report.day(outcome.journey, outcome.route.size - 1)
+  shapes.push("""
+    <text x='{left + width + 12.0}' y='{top + 13.0}' class='detail'>The route's colors, from day 0 on the left to {last_day} on the right. Each ends at a numbered date.</text>
+    """)
+  shapes
+}
+
 fn describe(journey: Journey) -> Text {
   planet = journey.planet
   side = if journey.side == :either { "twilight" } else { journey.side.name }
@@ -279,7 +299,15 @@ pub fn draw(outcome: Outcome, maps: MapCount) -> Text {
   list = marks.draw_list(outcome, F64(margin), F64(108 + shift), F64(page_width - 2 * margin))
   legend_top = list.bottom + 10.0
   var rows = Drawing { shapes: [], bottom: legend_top + legend_height }
-  if overview(outcome, steps) is some(scene) { add_row(edit rows, journey, scene) }
+  if overview(outcome, steps) is some(scene) {
+    if not outcome.calls.is_empty() {
+      rows.shapes.append(draw_route_key(outcome, scene.legs, legend_top + key_height))
+      rows.bottom += key_height
+    }
+
+    add_row(edit rows, journey, scene)
+  }
+
   for index in 0..steps.size {
     add_row(edit rows, journey, dated_scene(outcome, steps, index))
   }

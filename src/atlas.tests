@@ -101,3 +101,15 @@ test "calls with the same name, pixel and result share one mark" {
   svg = draw(plan(upright_world(belt("#"), 0.0), [call, call, call]), 1)
   expect (svg.count(">Reef<"), svg.count("Misses Reef")) == (2, 3)
 }
+
+test "only a picture with calls has their key, which has each color that the route is drawn in" {
+  journey = upright_world(belt("#"), 55.6)
+  call = Call { name: "Reef", pixel: Pixel { row: 3, column: 3 }, earliest: 0, latest: 9, rest: 0 }
+  key = draw(plan(journey, [call]), 3).cut_text("The whole route").0
+  expect key.contains(">Call made<") and key.contains(">Call missed<")
+  expect key.contains("from day 0 on the left to day 60 on the right")
+
+  legs = overview(plan(journey), [0, 72, 144])?.legs else panic("the city has a route")
+  expect legs.map(leg => key.contains(leg.color)) == [false, true, true]  // The first has no move.
+  expect not draw(plan(journey), 3).contains("Call ")
+}

@@ -21,6 +21,7 @@ fn Kind.new(fate: Fate) -> Kind {
 
 const mark_radius = 6.0
 const marker_room = 10.0  // A date's marker, with its outline, is within this radius.
+const indent = 20.0       // for a mark before a line of text
 const padding = 3.0       // on each side of a name
 const name_width = 320.0  // A name has to fit on a polar map.
 
@@ -52,7 +53,6 @@ pub data Drawing { shapes: List<Html>, bottom: F64 }
 
 // The summary's lines about calls, each after its mark.
 pub fn draw_list(outcome: Outcome, left: F64, top: F64, width: F64) -> Drawing {
-  indent = 20.0
   var list = Drawing { shapes: [], bottom: top }
   for index, line in report.call_lines(outcome) {
     (kind, block) = (Kind(outcome.fates[index]), Block(line, width - indent))
@@ -113,4 +113,18 @@ pub fn draw_sites(grid: Grid, all_sites: [Site], seen: View, markers: [Point]) -
   }
 
   Drawing { shapes: leaders + marks + names, bottom }
+}
+
+// The two kinds of mark, in a line that's 16 high and `key_width` wide.
+pub const key_width = 280.0
+
+pub fn draw_key(left: F64, top: F64) -> List<Html> {
+  var shapes = List<Html>()
+  for index, kind in Kind.all {
+    x = left + F64(index) * key_width / 2.0
+    shapes.push(draw_mark(kind, vec2(x + mark_radius, top + line_height / 2.0), mark_radius))
+    shapes.append(Block(kind.label, name_width).draw(kind.name, x + indent, top))
+  }
+
+  shapes
 }
