@@ -5,7 +5,7 @@ import ./calls { Fate }
 import ./grid { Grid, Pixel }
 import ./labels { Frame, Label }
 import ./lettering { Block, line_height }
-import ./report
+import ./report { number }
 import ./route { Outcome }
 import ./view { Point, View, coordinates }
 
@@ -22,14 +22,15 @@ fn Kind.new(fate: Fate) -> Kind {
 const mark_radius = 6.0
 const marker_room = 10.0  // A date's marker, with its outline, is within this radius.
 const indent = 20.0       // for a mark before a line of text
-const padding = 3.0       // on each side of a name
-const name_width = 320.0  // A name has to fit on a polar map.
+const padding = 5.0       // on each side of a name
+const name_width = 340.0  // A name has to fit on a polar map.
 
 pub const style: Html = """
   <style>
-  .lettering \{ font: 13px Menlo, 'DejaVu Sans Mono', Consolas, monospace; stroke: #0b0e1c; stroke-width: 3.5; stroke-linejoin: round; paint-order: stroke }
+  .lettering \{ font: 13px Menlo, 'DejaVu Sans Mono', Consolas, monospace }
   .mark \{ stroke: #0b0e1c; stroke-width: 1.2 }
   .leader \{ fill: none; stroke: #f4ead2; stroke-width: 0.8 }
+  .plate \{ fill: #0b0e1c; fill-opacity: 0.75; stroke: #a9afc9; stroke-width: 0.6 }
   .made \{ fill: #5dfca0 }
   .missed \{ fill: #ffffff }
   .lettering.missed \{ font-style: italic }
@@ -83,6 +84,14 @@ fn radius_at(place: Point, markers: [Point]) -> F64 {
   if is_under { marker_room + 4.0 } else { mark_radius }
 }
 
+// On a plate that's just inside the frame, so that two names side by side don't read as one.
+fn draw_name(kind: Kind, name: Block, frame: Frame) -> List<Html> {
+  (x, y) = (number(frame.corner.x + 1.0, 2), number(frame.corner.y + 1.0, 2))
+  (width, height) = (number(frame.size.x - 2.0, 2), number(frame.size.y - 2.0, 2))
+  plate: Html = "<rect class='plate' x='{x}' y='{y}' width='{width}' height='{height}' rx='3'/>\n"
+  [plate] + name.draw(kind.name, frame.corner.x + padding, frame.corner.y + 1.0)
+}
+
 // Each site that the view shows has a mark, and a line to its name. `markers` are the dates'.
 pub fn draw_sites(grid: Grid, all_sites: [Site], seen: View, markers: [Point]) -> Drawing {
   shown = all_sites.filter(site => seen.shows(grid.center(site.pixel)))
@@ -100,7 +109,7 @@ pub fn draw_sites(grid: Grid, all_sites: [Site], seen: View, markers: [Point]) -
   var leaders = List<Html>(), marks = List<Html>(), names = List<Html>()
   for index, site in shown {
     (place, block) = (places[index], Block(site.name, name_width))
-    size = vec2(block.width() + 2.0 * padding, block.height())
+    size = vec2(block.width() + 2.0 * padding, block.height() + 2.0)
     labels.add(edit placed, place, size, map_size, obstacles)
     label = placed[index]
     leaders.push("<path class='leader' d='M{coordinates(place)}L{coordinates(label.tip())}'/>\n")
@@ -108,7 +117,7 @@ pub fn draw_sites(grid: Grid, all_sites: [Site], seen: View, markers: [Point]) -
     // A large mark goes underneath, so that it hides no small one.
     radius = radius_at(place, markers)
     marks.insert(if radius > mark_radius { 0 } else { index }, draw_mark(site.kind, place, radius))
-    names.append(block.draw(site.kind.name, label.frame.corner.x + padding, label.frame.corner.y))
+    names.append(draw_name(site.kind, block, label.frame))
     bottom = max(bottom, label.frame.bottom().ceil())
   }
 
