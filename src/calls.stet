@@ -1,6 +1,6 @@
 // The places that the writer's story calls at, and what it takes to make a call.
 import ./grid { Pixel }
-import ./journey { Journey, Stay }
+import ./journey { Journey, Stay, permits }
 
 // The city has to arrive at a step from `earliest` to `latest`, and stay for `rest` more steps.
 pub data Call { name: Text, pixel: Pixel, earliest: Size, latest: Size, rest: Size }
@@ -16,8 +16,60 @@ pub type Reason =
 
 pub type Fate = made(arrival: Int) | missed(Reason)
 
+pub spec fn Call.is_made_by(self, route: [Pixel], arrival: Int) -> Bool {
+  @earliest <= arrival <= @latest
+    and arrival + @rest < route.size
+    and every step in arrival..=arrival + @rest { route[step] == @pixel }
+}
+
+// Those of the first `count` calls that are made have ended before this step.
+pub spec fn is_free_at(calls: [Call], fates: [Fate], count: Int, step: Int) -> Bool {
+  count <= calls.size and count <= fates.size and every index in 0..count {
+    if fates[index] is :made(arrival) { arrival + calls[index].rest < step }
+  }
+}
+
+// The route makes each call that's said to be made, on its date and after those before it.
+pub spec fn keeps(route: [Pixel], calls: [Call], fates: [Fate]) -> Bool {
+  fates.size <= calls.size and every index in 0..fates.size {
+    if fates[index] is :made(arrival) {
+      calls[index].is_made_by(route, arrival) and is_free_at(calls, fates, index, arrival)
+    }
+  }
+}
+
+// Of the first `count` calls, `other` makes each one that `fates` does, on whatever dates.
+pub spec fn makes_as_many(other: [Fate], fates: [Fate], count: Int) -> Bool {
+  count <= other.size and count <= fates.size and every index in 0..count {
+    if fates[index] is :made(_) { other[index] is :made(_) }
+  }
+}
+
+// No route of this size could make a missed call, after the earlier calls that were made.
+pub spec fn misses_are_forced(journey: Journey, size: Int, calls: [Call], fates: [Fate]) -> Bool {
+  every route: List<Pixel>, other: List<Fate> {
+    if journey.allows(route) and route.size == size and keeps(route, calls, other) {
+      every index in 0..min(fates.size, other.size) {
+        if fates[index] is :missed(_) and makes_as_many(other, fates, index) {
+          other[index] is :missed(_)
+        }
+      }
+    }
+  }
+}
+
 // Where the calls that are made hold the city.
 pub fn stays(calls: [Call], fates: [Fate]) -> List<Stay> {
+  require fates.size <= calls.size
+
+  claim every step: Int, pixel: Pixel {
+    permits(result, step, pixel) == every index in 0..fates.size {
+      if fates[index] is :made(arrival) and arrival <= step <= arrival + calls[index].rest {
+        pixel == calls[index].pixel
+      }
+    }
+  }
+
   var held = List<Stay>()
   for index, fate in fates {
     if fate is :made(arrival) {
@@ -56,6 +108,13 @@ pub fn Call.openings(self, journey: Journey, horizon: Int) -> Set<Int> {
   // The city could stand there at each step from `arrival` up to the one before `step`.
   var arrival: Int = @earliest, step: Int = @earliest
   while arrival <= min(@latest, journey.steps - @rest) and (step < horizon or openings.is_empty()) {
+    invariant @earliest <= arrival <= step <= arrival + @rest
+    invariant every lit in arrival..step { journey.can_stand(journey.sky(lit), @pixel) }
+    invariant every found in openings { @is_open_at(journey, found) }
+    invariant every earlier: Int {
+      if earlier < arrival and @is_open_at(journey, earlier) { openings.has(earlier) }
+    }
+
     if not journey.can_stand(journey.sky(step), @pixel) {
       arrival = step + 1
     } else if step == arrival + @rest {

@@ -1,5 +1,5 @@
 // Picks one route through the reachable places, by working back from the last step.
-import ./calls { Call, Fate, stays }
+import ./calls { Call, Fate, keeps, misses_are_forced, stays }
 import ./crossing
 import ./grid { Grid, Pixel }
 import ./journey { Journey }
@@ -30,6 +30,9 @@ pub type Outcome {
       covers(@reachable[step].runs, pixel) == @journey.can_be_at(step, pixel)
     }
   }
+  // The route makes each call that's said to be made, and no route as long could make another.
+  claim @fates.size == @calls.size and keeps(@route, @calls, @fates)
+  claim misses_are_forced(@journey, @route.size, @calls, @fates)
 
 // The first step at which the city has nowhere to be, or none if it survives.
 pub fn Outcome.fatal_step(self) -> Int? {
@@ -63,6 +66,9 @@ pub fn Outcome.stray_before(self, step: Int) -> F64 {
 
 pub fn plan(take journey: Journey, calls: [Call] = []) -> Outcome {
   claim identical(result.journey, old journey)
+  claim result.calls == calls
+
+  // The calls cost the city none of its life.
   claim result.route.size == search.reachable_places(old journey).size
 
   reachable = search.reachable_places(journey)
@@ -83,6 +89,7 @@ fn trace_back(journey: Journey, reachable: [Region]) -> List<Pixel> {
 
   claim result.size == reachable.size
   claim result.is_empty() or journey.allows(result)
+  claim every step in 0..result.size { covers(reachable[step].runs, result[step]) }
 
   reach = Reach(journey)
   var route = List<Pixel>()
