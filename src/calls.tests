@@ -41,3 +41,18 @@ test "the openings are the same as from trying each step of each stay" (seed: In
     expect call.openings(journey, 11) == expected
   }
 }
+
+test "a route that's off a call's place, dates or order doesn't keep it" {
+  (gate, mine) = (Pixel { row: 1, column: 1 }, Pixel { row: 1, column: 2 })
+  route = [gate, gate, gate, mine]
+  calls = [anytime_at(gate, 1), anytime_at(gate, 0)]
+  claim keeps(route, calls, [:made(0), :made(2)])
+  claim keeps(route, calls, [:missed(:crowded_out), :made(0)])
+  claim not keeps(route, calls, [:made(0), :made(1)])
+  claim not keeps(route, calls, [:made(1), :made(0)])
+  claim not keeps(route, calls, [:made(2)])
+  claim not keeps(route, [anytime_at(mine, 1)], [:made(3)])
+
+  dated = [Call { ..calls[1], earliest: 1, latest: 1 }]
+  claim not keeps(route, dated, [:made(0)]) and not keeps(route, dated, [:made(2)])
+}

@@ -85,6 +85,12 @@ fn explain(journey: Journey, reason: Reason) -> Text {
 }
 
 fn call_line(journey: Journey, call: Call, fate: Fate) -> Text {
+  claim if fate is :made(arrival) {
+    result.starts_with("Calls at {call.name} on {date(journey, arrival)}")
+  }
+
+  claim if fate is :missed(_) { result.starts_with("Misses {call.name}: ") }
+
   match fate {
     :made(arrival) if call.rest == 0 => "Calls at {call.name} on {date(journey, arrival)}."
     :made(arrival) => "Calls at {call.name} on {date(journey, arrival)}, and stays until {day(journey, arrival + call.rest)}."
@@ -93,6 +99,10 @@ fn call_line(journey: Journey, call: Call, fate: Fate) -> Text {
 }
 
 pub fn call_lines(outcome: Outcome) -> List<Text> {
+  claim result.size == outcome.calls.size and every index, line in result {
+    line == call_line(outcome.journey, outcome.calls[index], outcome.fates[index])
+  }
+
   List.filled_by(outcome.calls.size, index => {
     call_line(outcome.journey, outcome.calls[index], outcome.fates[index])
   })
@@ -175,9 +185,19 @@ pub fn cautions(outcome: Outcome) -> List<Text> {
 pub fn summary(outcome: Outcome) -> Text {
   claim result.starts_with(verdict(outcome))
   claim every caution in cautions(outcome) { result.contains(caution) }
+  claim every line in call_lines(outcome) { result.contains(line) }
 
   // A moving city that sets out and doesn't last is always cautioned about the pixels.
   claim if outcome.journey.speed > 0.0 and 0 < outcome.route.size <= outcome.journey.steps {
+    result.ends_with("% of its speed. Try a larger --width.")
+  }
+
+  // So is one that sets out and misses a call that a city put there could make.
+  spec is_too_slow = any fate in outcome.fates {
+    fate is :missed(reason) and reason is not :at_sea | :no_step | :no_twilight
+  }
+
+  claim if outcome.journey.speed > 0.0 and outcome.route.size > 0 and is_too_slow {
     result.ends_with("% of its speed. Try a larger --width.")
   }
 
