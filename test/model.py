@@ -25,7 +25,7 @@ SEAS = [
 YEAR, RADIUS, LOW, HIGH = 300, 5000, -14, -1
 
 # A line of route.csv. A place is a latitude and a longitude, in radians.
-Stop = namedtuple("Stop", "day place sun_height side speed")
+Stop = namedtuple("Stop", "day place sun_height side speed call")
 
 
 def run(options):
@@ -37,7 +37,7 @@ def run(options):
         command += [f"--{name}", *map(str, value if isinstance(value, tuple) else [value])]
     summary = subprocess.run(command, check=True, capture_output=True, encoding="utf-8").stdout
 
-    with open("maps/route.csv") as file:
+    with open("maps/route.csv", encoding="utf-8", newline="") as file:
         route = [
             Stop(
                 float(line["day"]),
@@ -45,6 +45,7 @@ def run(options):
                 float(line["sun_height"]),
                 line["side"],
                 float(line["km_per_hour"]),
+                line.get("call"),
             )
             for line in csv.DictReader(file)
         ]
