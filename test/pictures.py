@@ -6,10 +6,10 @@ Colors are looked up in the legend, and a view is known by its label.
 import re
 from collections import defaultdict
 from functools import cache
-from math import cos, degrees, dist, pi, sin, tau
+from math import cos, degrees, dist, pi, radians, sin, tau
 from xml.etree import ElementTree
 
-from model import HIGH, LOW, RADIUS, along, center, is_land, reachable, run, side, sun_height
+from model import HIGH, LOW, RADIUS, along, center, is_land, pixel_at, reachable, run, side, sun_height
 
 # At this width, the coasts of the model's seas lie along the edges of pixels.
 WIDTH = 120
@@ -258,3 +258,98 @@ for count, (width, step, speed) in enumerate([(60, 1, 22), (20, 3, 900), (20, 6,
     page = ElementTree.parse("maps/maps.svg").getroot()
     check_layout(page, page.findall("{*}g"))
     check_heading(page, summary)
+
+
+def box(element):
+    """A name's plate, or a line of lettering, as its left, top, right and bottom."""
+    x, y = float(element.get("x")), float(element.get("y"))
+    if element.get("textLength"):
+        return x, y - 11, x + float(element.get("textLength")), y + 3
+    return x, y, x + float(element.get("width")), y + float(element.get("height"))
+
+
+def overlaps(a, b):
+    return a[0] < b[2] and b[0] < a[2] and a[1] < b[3] and b[1] < a[3]
+
+
+def is_inside(inner, outer):
+    return outer[0] <= inner[0] and outer[1] <= inner[1] and inner[2] <= outer[2] and inner[3] <= outer[3]
+
+
+def mark_position(mark):
+    return tuple(map(float, re.match(r"translate\((\S+) (\S+)\)", mark.get("transform")).groups()))
+
+
+def check_sites(view, drawing, sites, room):
+    """Each place has its mark, and a line to its whole name, which nothing covers."""
+    points = [(name, kind, project(view, place)) for name, kind, place in sites]
+    shown = [site for site in points if is_visible(view, site[2])]
+    marks = [mark for mark in drawing if mark.get("class", "").startswith("mark")]
+    plates = []
+    for element in drawing:
+        if element.get("class") == "plate":
+            plates.append((box(element), []))
+        elif element.get("textLength"):
+            plates[-1][1].append(element)
+
+    assert len(marks) == len(shown)
+    covers = [(x - 9, y - 9, x + 9, y + 9) for x, y in map(position, drawing.findall("{*}g[@class='city']"))]
+    covers += [(x - 6, y - 6, x + 6, y + 6) for x, y in map(mark_position, marks)]
+    leaders = drawing.findall("{*}path[@class='leader']")
+    for (name, kind, point), (plate, lines), leader in zip(shown, plates, leaders, strict=True):
+        assert any(mark.get("class") == f"mark {kind}" and dist(mark_position(mark), point) < 0.01 for mark in marks)
+        assert "".join(line.text for line in lines) == name
+        assert all(line.get("class") == f"lettering {kind}" and is_inside(box(line), plate) for line in lines), name
+        assert is_inside(plate, (0, 0, SIZES[view][0], room)), (view, name)
+        assert not any(overlaps(plate, other) for other in covers), (view, name)
+        covers.append(plate)
+
+        [(start, (x, y))] = segments(leader)
+        assert dist(start, point) < 0.01 and overlaps(plate, (x - 1.1, y - 1.1, x + 1.1, y + 1.1)), (view, name)
+
+
+def check_calls(names, places, **options):
+    """Returns how tall the whole route's maps are, with any names below them."""
+    with open("calls.txt", "w", encoding="utf-8") as file:
+        file.writelines(f"{name}, {north}, {east}\n" for name, (north, east) in zip(names, places, strict=True))
+    options.update(width=WIDTH, step=1.5, maps=9)
+    run(options)
+    plain = ElementTree.parse("maps/maps.svg").getroot()
+    summary, _ = run(dict(options, calls="calls.txt"))
+    page = ElementTree.parse("maps/maps.svg").getroot()
+    overview, *dates = page.findall("{*}g")
+    check_layout(page, [overview, *dates])
+
+    def gold(page):
+        return [area.get("d") for area in page.findall(".//*[@class='area reachable']")]
+
+    assert gold(page) == gold(plain) != []
+
+    # The summary's lines come first in the heading's lettering, and then the key.
+    lines = summary[2 : 2 + len(names)]
+    heading = page.findall("{*}text[@textLength]")
+    assert "".join(text.text for text in heading) == "".join([*lines, "Call made", "Call missed"])
+    room = (0, float(page.find("{*}text[@class='detail']").get("y")) + 4, float(page.get("width")), position(overview)[1])
+    taken = [box(key) for key in page.findall("{*}rect[@stroke]")]
+    for text in heading:
+        assert is_inside(box(text), room) and not any(overlaps(box(text), other) for other in taken), text.text
+        taken.append(box(text))
+
+    kinds = ["made" if line.startswith("Calls") else "missed" for line in lines]
+    assert set(kinds) == {"made", "missed"}, lines
+    centers = [center(pixel_at(map(radians, place), WIDTH), WIDTH) for place in places]
+    height = position(dates[0])[1] - position(overview)[1] - 60
+    for view, drawing in zip(SIZES, overview.findall("{*}g"), strict=True):
+        check_sites(view, drawing, list(zip(names, kinds, centers)), height)
+    return height
+
+
+# Ten calls: along the route and under its dates' markers, in a huddle, and at the maps' edges.
+JOURNEY = dict(OVAL, speed=22, duration=75, side="dusk", start=(10.2, 96.3))
+NAMES = [f"{name} {index}" for index, name in enumerate(["Inn", "Salt Gate", "Smith & <Sons>", "塩の門", "W" * 20] * 2)]
+stops = [tuple(map(degrees, stop.place)) for stop in run(dict(JOURNEY, width=WIDTH, step=1.5))[1]]
+edges = [(north, east) for north in (89, 1, -89) for east in (-179, 1, 179)]
+assert check_calls(NAMES, stops[:50:6] + [(-89, 1)], **JOURNEY) == 360
+assert check_calls(NAMES, stops[:2] * 5, **JOURNEY) == 360
+assert check_calls(NAMES, stops[:1] + edges, **JOURNEY) == 360
+assert check_calls([" ".join([name] * 30) for name in NAMES], stops[:1] + edges, **JOURNEY) > 360
