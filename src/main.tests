@@ -176,7 +176,7 @@ test "at the edges of every option, a run is refused or gives numbers" (seed: In
     ("width", "4,6,10"),
     ("maps", "1,9223372036854775807"),
   ]
-  var arguments = "--seas land -o out"
+  var arguments = each("--seas land -o out", "--seas land -o out --calls story")
   for (name, values) in edges {
     choices = values.split(',').list()
     arguments.add(" --{name} {choices[rng.below(choices.size)]}")
@@ -184,6 +184,10 @@ test "at the edges of every option, a run is refused or gives numbers" (seed: In
 
   with_tool(() => {
     write_file("land", "###.")
+    write_file(
+      "story",
+      "A, 90, 0\nB, -90, -180, rest 5e-324\nC, 0, 0, from 1e-9, by 1e308\nD, 0, 0, rest 1e308",
+    )
     run = run_command(arguments)
     if run.exit_code == 2 {
       expect run.stderr.contains("turns too many times")
