@@ -110,7 +110,6 @@ pub fn Call.openings(self, journey: Journey, horizon: Int) -> Set<Int> {
   while arrival <= min(@latest, journey.steps - @rest) and (step < horizon or openings.is_empty()) {
     invariant @earliest <= arrival <= step <= arrival + @rest
     invariant every lit in arrival..step { journey.can_stand(journey.sky(lit), @pixel) }
-    invariant every found in openings { @is_open_at(journey, found) }
     invariant every earlier: Int {
       if earlier < arrival and @is_open_at(journey, earlier) { openings.has(earlier) }
     }

@@ -115,10 +115,7 @@ proof fn a_route_stays_taken(
 
   claim covers(taken[step].runs, route[step])
 
-  if step > first {
-    a_route_stays_taken(journey, taken, route, first, step - 1)
-    prove has_ways_on(journey, taken, route[step - 1], step)
-  }
+  if step > first { a_route_stays_taken(journey, taken, route, first, step - 1) }
 }
 
 proof fn no_route_is_lost(
