@@ -23,6 +23,38 @@ Here is a planet with drawn seas, and then a city that needs dusk, has a set sta
 
 To draw seas, write lines of equal length, with `#` for land and `.` or `~` for sea. The drawing is stretched from pole to pole, and from 180°W to 180°E. Without one, `--seed` and `--sea-percent` invent the seas.
 
+## Calling at places
+`--calls` takes a file of places for the city to call at, in order. This is examples/story.txt:
+
+    Salt Gate, 54.2, 99.2
+    Old Mine, -35.5, 140, rest 3, from 100, by 200
+    Pearl Bank, 0.2, 30.2
+    Far Wells, 60, -60
+
+Each line has a name with no commas, then north and east. `rest` is how long to stay, and `from` and `by` are the first and last days to arrive. Those three are optional, and may come in any order.
+
+    $ tmp/twilight --calls examples/story.txt
+    The city survives to day 360 (year 2, northern spring).
+    One route goes 93,643 km from 54.25°N 99.25°E to 74.25°N 112.75°E, at up to 16 km/h.
+    Calls at Salt Gate on day 0 (year 1, northern spring).
+    Calls at Old Mine on day 152.31 (year 1, northern summer), and stays until day 155.77.
+    Misses Pearl Bank: it's at sea.
+    Calls at Far Wells on day 346.15 (year 1, northern winter).
+    In each step of 41.54 hours, the city can go 664.6 km. A pixel is 55.6 km tall.
+    Saved maps.svg and route.csv in twilight-maps.
+
+**Survival comes first,** so the verdict and the gold are the same as with no calls. Going down the list, a call is made if some route that lasts longest can make it after those made so far, on whatever dates. The route shown makes the first of them as early as the others allow, then the second, and so on. A rest takes whole steps, all in twilight, and the next call is at least a step later.
+
+A missed call gets the first of these reasons that applies. Only the last depends on the other calls, and a faster city or a finer map may help with the last three.
+1. It's at sea.
+2. No time step is within its dates.
+3. It isn't in the chosen twilight for long enough within its dates.
+4. No route gets there in time.
+5. After calling there, all routes end sooner. The date is given.
+6. It doesn't fit after the calls before it.
+
+route.csv gains a last column, `call`, with the name from arrival to the end of the rest. maps.svg lists the calls, and marks each place on the whole route's maps, with a green diamond if it's made and a white cross if it's missed.
+
 ## How exact it is
 The city moves between the centers of pixels, along great circles that touch no sea. So the verdict is for that map and those time steps.
 
@@ -38,9 +70,9 @@ There's also a quicker check. Raise `--speed` until, less the share in its cauti
 - *The sun can cross the whole band between two steps,* at its top rate. On a tilted planet with an oval orbit, that rate can be an overestimate.
 - *Halfway through a move, the route is outside the band* by more than 1°, with either verdict. The figure is the worst one, to the nearest degree. Staying put counts as a move, and `--side` plays no part. Only the halfway points of the route that's shown are looked at, so it can stray at other moments with no caution.
 - *The band is narrower than a pixel,* which is 360° divided by the width, and all routes end. Such a band can fall between the pixels' centers, so "no land is in the chosen twilight" may be said when some is.
-- *Whole pixels may cost the city speed,* as above.
+- *Whole pixels may cost the city speed,* as above. A call that's missed for one of the last three reasons brings this too, even if the city survives.
 
-On four cores the default takes about a second. `--width 4320` takes about a minute, and a year of 24-hour days at 900 km/h about 20 seconds. A very fast city or sun needs many steps, and takes longer in proportion. A long `--step` is slow on a fine map: `--step 10` takes 2 seconds at width 720, and 30 at 1440.
+On four cores the default takes about a second. `--width 4320` takes about a minute, and a year of 24-hour days at 900 km/h about 20 seconds. A very fast city or sun needs many steps, and takes longer in proportion. A long `--step` is slow on a fine map: `--step 10` takes 2 seconds at width 720, and 30 at 1440. Each call can add about as long as a run with none, or twice that if it's missed, so ten take 3 to 10 seconds on the default planet. A call that's never in twilight for long enough is tried at every step of its dates, even after all routes end, which takes about 12 seconds for a million steps.
 
 ## What's proved and what's tested
 A route *keeps the rules* if it begins at `--start` when that's given, each stop is on land and in the chosen twilight, and each move is within the city's speed and touches no sea.
@@ -49,15 +81,19 @@ A route *keeps the rules* if it begins at `--start` when that's given, each stop
 - The search gets the planet, radius, speed, band, side and duration that the options hold.
 - The route that's found keeps the rules, and no route that keeps them lasts longer.
 - The summary begins with the verdict. "The city survives" is said only if that route lasts to the end. "All routes end" names the first step that no route gets to.
+- With calls, that's still so: they never shorten the route, or change the verdict or the gold.
+- For each call that's made, the route is on its pixel from its arrival to the end of its rest. It arrives within its dates, and after the earlier calls have ended.
+- If a call is missed, no route that lasts longest could make it after the earlier calls that were made, on any dates. Which reason is given, and that the dates chosen are the earliest, are only tested.
+- The summary has a line for each call, which says whether it's made and, if so, when it arrives.
 - The gold for each date is exactly the pixels where some route that keeps the rules can be on that date, and that date's marker is at the route's stop.
 - The search's table of moves has every move that's within the city's speed, and no other. The columns between two pixels are counted the shorter way around, even across the map's edge.
 - Each height of the sun is exactly one of day (above the band), twilight (in it) and night (below it), going by the sines of the band's two ends. For each date, each pixel is in exactly one layer of light, which is the one for its light on that date and its ground.
-- When a moving city's routes end after day 0, the summary ends with the caution about whole pixels.
+- When a moving city's routes end after day 0, the summary ends with the caution about whole pixels. So it does when a moving city that has somewhere to start misses a call for one of the last three reasons.
 - When a move's halfway point is worked out to be more than 1° outside the band, the summary has the caution about it. Working out that point and its sun, and the caution's figure, are only tested.
 - When all routes end and the band is found to be narrower than a pixel, the summary has the caution about that. Comparing the two widths is only tested.
 
 **Where the proofs stop**
-- They take as given the time of each step, where the sun is, its height at a pixel and whether it's rising, which pixels are land, which pixel `--start` is in, the formulas for a move's length and for the distance that the city can go in a step, and the test for water along a move. Those use sines, or come from the input, and are only tested.
+- They take as given the time of each step, where the sun is, its height at a pixel and whether it's rising, which pixels are land, which pixel `--start` or a call is in, which steps a call's days come to, the formulas for a move's length and for the distance that the city can go in a step, and the test for water along a move. Those use sines, or come from the input, and are only tested.
 - They end at the route, the layers and the markers. Writing those as SVG and CSV, and a step as a date, is only tested.
 - They're about runs that finish. Picking the route is proved to find a stop at each step, but the program as a whole isn't proved never to panic. The route isn't checked again at run time.
 
@@ -66,6 +102,8 @@ A route *keeps the rules* if it begins at `--start` when that's given, each stop
 - Distances and the speed's limit, against the angle between vectors, including across the edge and over a pole.
 - Water along a move, against walking the arc in small steps on grids up to 60 pixels wide, and that a pixel is sea just if some drawn sea overlaps it.
 - The search as a whole, against trying every move on 400 small planets.
+- Reading the list of calls, and turning its days into steps, against exact arithmetic.
+- Each call's date, or its reason for being missed, against trying every choice of dates on 600 small planets. That the route is the usual one if no call is made.
 - The share in the caution about whole pixels. That a city on the equator survives if it outruns the twilight by more than that share, and that four times the width at least halves it.
 - When the caution about the sun is given, against how fast the sun's position changes.
 - Which routes get the caution about halfway points, and its figure, against walking half of each move on small planets. That such a point is half of the move's length from each end, even between opposite points.
@@ -75,6 +113,9 @@ A route *keeps the rules* if it begins at `--start` when that's given, each stop
 - That extreme options don't crash a run.
 - Reading the options, which of the longest routes is shown, and all else that's printed or saved.
 
-Two scripts check the saved files against test/model.py, which has its own sun, its own test for water and its own search:
+Three scripts check the saved files against test/model.py, which has its own sun, its own test for water and its own search:
 - test/routes.py checks every stop and move in route.csv, the caution about halfway points, and each pixel of the last flat map, at widths from 240 to 1440. Its journeys include `--side`, `--start` and a tilt over 90°.
-- test/pictures.py reads every row of maps.svg in all three views, at width 120. It checks the color of each pixel against the legend, including the gold, and the route's line, the markers, the captions and the stylesheet. It also checks that the heading has room for up to four cautions.
+- test/pictures.py reads every row of maps.svg in all three views, at width 120. It checks the color of each pixel against the legend, including the gold, and the route's line, the markers, the captions and the stylesheet. It also checks that the heading has room for up to four cautions. With ten calls, it checks their list, their marks, and that each name is whole and clear of the edges, the markers and the other names.
+- test/calls.py tries every choice of dates for drawn lists of calls, at width 120, and checks the summary's lines and route.csv.
+
+test/ten_calls.py checks that ten calls on the default planet take under 30 times as long as none.
