@@ -1,7 +1,7 @@
 # Notes
 
 ## Open questions
-None.
+- Should `--every` drop the rows of a call? Its ticket says to drop the rows in between and doesn't mention calls, but rule 12 needs those rows. So each row of a call that's made is kept, from its arrival to the end of its rest, and counts as saved. A long rest can make for many rows.
 
 ## Rules that must always hold
 1. At every time step, my city is on land.
@@ -18,6 +18,8 @@ None.
 12. When I'm told of a call, route.csv has the city at that place on those dates, by a route that keeps every rule above.
 13. If I'm told that a call is missed, no route that lasts longest could make it after the earlier calls that were made.
 14. Asking for calls never shortens my city's life.
+15. Each row that's saved with `--every` is exactly the row that I'd get for that step without it.
+16. Asking for fewer rows never changes the verdict, the route that's chosen or the picture.
 
 ## Other rules
 - Dawn counts as twilight unless `--side dusk` is given, which keeps the city where the sun isn't rising.
@@ -42,3 +44,5 @@ None.
 - A call's `by` limits its arrival, and its rest may go on past that. A figure that ties with a step as typed counts as that step.
 - In route.csv, a name is quoted if it needs to be, and is otherwise just as typed, even if a spreadsheet would take it for a formula.
 - In maps.svg, a long name is wrapped and never shortened, and names that don't fit on a map go below it. Calls with the same name, pixel and result share one mark. The places are marked even if the city has nowhere to start.
+- `--every` has the same limits as `--step`. It goes by a step's true time, and not by the rounded day in its row. A multiple of it that ties with a step as typed, to about 14 digits, counts as that step.
+- With `--every`, the last line gives both counts of rows even if none is dropped or there are none. They leave out the header, and have no commas.
