@@ -1,0 +1,20 @@
+// Chooses the steps of the route that get a row in route.csv.
+import ./journey { Journey }
+import ./planet { Positive, past_rounding }
+import ./route { Outcome }
+
+// Whether this is the first step on or after some multiple of the interval. It counts the multiples
+// that have passed, as there can be far too many to visit.
+fn is_due(journey: Journey, interval: Positive, step: Int) -> Bool {
+  per_step = past_rounding(journey.time(1)) / interval
+  (F64(step) * per_step).floor() > (F64(step - 1) * per_step).floor()
+}
+
+// The interval is in Earth days. With none, every step is kept.
+pub fn kept_steps(outcome: Outcome, interval: Positive?) -> List<Int> {
+  steps = List.filled_by(outcome.route.size, step => step)
+  days = interval else return steps
+  steps.filter(step => {
+    step == 0 or step == outcome.route.size - 1 or is_due(outcome.journey, days, step)
+  })
+}
