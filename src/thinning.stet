@@ -10,11 +10,21 @@ fn is_due(journey: Journey, interval: Positive, step: Int) -> Bool {
   (F64(step) * per_step).floor() > (F64(step - 1) * per_step).floor()
 }
 
-// The interval is in Earth days. With none, every step is kept.
+fn is_calling(outcome: Outcome, step: Int) -> Bool {
+  any index, fate in outcome.fates {
+    fate is :made(arrival) and arrival <= step <= arrival + outcome.calls[index].rest
+  }
+}
+
+// The interval is in Earth days. With none, every step is kept. A call's steps always are, since
+// route.csv has to bear out the dates that the summary gives.
 pub fn kept_steps(outcome: Outcome, interval: Positive?) -> List<Int> {
   steps = List.filled_by(outcome.route.size, step => step)
   days = interval else return steps
   steps.filter(step => {
-    step == 0 or step == outcome.route.size - 1 or is_due(outcome.journey, days, step)
+    step == 0
+      or step == outcome.route.size - 1
+      or is_due(outcome.journey, days, step)
+      or is_calling(outcome, step)
   })
 }

@@ -1,5 +1,6 @@
 import random
-import ./grid { Grid }
+import ./calls { Call }
+import ./grid { Grid, Pixel }
 import ./land { Land }
 import ./light { Band }
 import ./planet { Planet }
@@ -56,4 +57,12 @@ test "the steps are those from visiting each multiple in exact arithmetic" (seed
 
   expected.push_unique(steps)
   expect kept_steps(lasting(F64(duration) / 1e9, steps), F64(interval) / 1e9) == expected
+}
+
+test "a call that's made keeps each step of its stay, and one that's missed keeps none" {
+  gate = Call { name: "Gate", pixel: Pixel { row: 0, column: 0 }, earliest: 2, latest: 24, rest: 0 }
+  calls = [gate, Call { ..gate, earliest: 6, rest: 3 }, Call { ..gate, earliest: 4, latest: 4 }]
+  outcome = plan(lasting(24.0, 24).journey, calls)
+  expect outcome.fates == [:made(2), :made(6), :missed(:crowded_out)]
+  expect kept_steps(outcome, 7.0) == [0, 2, 6, 7, 8, 9, 14, 21, 24]
 }
