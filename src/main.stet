@@ -10,6 +10,7 @@ import ./land { DrawingError }
 import ./options { Options, Refusal }
 import ./report
 import ./route { Outcome }
+import ./thinning
 
 const default_folder = "twilight-maps"
 
@@ -29,8 +30,8 @@ fn would_replace(input: cli.File?, folder: Path) -> Bool {
     or io.is_same_file(file.path(), "{folder}/maps.svg")
 }
 
-fn save(outcome: Outcome, maps: MapCount, folder: Path) {
-  (csv, svg) = (report.route_csv(outcome), atlas.draw(outcome, maps))
+fn save(outcome: Outcome, steps: [Int], maps: MapCount, folder: Path) {
+  (csv, svg) = (report.route_csv(outcome, steps), atlas.draw(outcome, maps))
   io.make_folders(folder)
   _lock = io.lock("{folder}/")
 
@@ -70,9 +71,11 @@ fn main() -> u8 {
   }
 
   outcome = route.plan(journey, calls)
-  save(outcome, options.maps, folder) catch e { return report_error(3, "{e}") }
+  steps = thinning.kept_steps(outcome, options.interval)
+  save(outcome, steps, options.maps, folder) catch e { return report_error(3, "{e}") }
 
   Console.print(report.summary(outcome))
-  Console.print("Saved maps.svg and route.csv in {options.out?.text() else default_folder}.")
+  count = if options.interval is none { "" } else { " ({steps.size} of {outcome.route.size} rows)" }
+  Console.print("Saved maps.svg and route.csv{count} in {options.out?.text() else default_folder}.")
   0
 }

@@ -70,6 +70,12 @@ test "bad input is explained, and nothing is written" with scenarios {
     ("--band 0 -6", "--band needs the lower height first"),
     ("--band -91 0", "must be from -90 to 90"),
     ("--day 0", "must be above 0"),
+    ("--every 0", "--every: must be above 0"),
+    ("--every -7", "--every: must be above 0"),
+    ("--every 9e-101", "--every: must be above 0"),
+    ("--every 2e100", "--every: must be above 0"),
+    ("--every nan", "--every"),
+    ("--every week", "--every"),
     ("--speed nan", "--speed"),
     ("--width 71", "must be even"),
     ("--seas belt --width 72 --start 40 95", "--start is at sea"),
@@ -526,5 +532,87 @@ test "route.csv names a call from its arrival to the end of its rest" with scena
       4,2.5,87.5,-17.483,dusk,0,"\""Old"" Mill"
 
       """
+  })
+}
+
+const round_the_ring = "{on_the_ring} --day 72 --step 1"
+
+test "--every says how many rows it saved" with scenarios {
+  (days, rows) = each(("7", 5), ("0.4", 25), ("100", 2), ("1e-100", 25), ("1e100", 2))
+  with_tool(() => {
+    expect run_command("{round_the_ring} --speed 25 --duration 24 --every {days}").stdout == """
+      The city survives to day 24 (year 1, northern spring).
+      One route goes 12,775 km from 2.5°N 97.5°E to 2.5°N 17.5°W, at up to 23.14 km/h.
+      In each step of 24 hours, the city can go 600 km. A pixel is 556 km tall.
+      Saved maps.svg and route.csv ({rows} of 25 rows) in twilight-maps.
+
+      """
+  })
+}
+
+// The first column of route.csv, with its heading.
+fn saved_days() -> Text {
+  csv = read_file("twilight-maps/route.csv") else panic("the route is saved")
+  csv.lines().map(line => line.cut(',').0).join(" ")
+}
+
+test "a day that falls between two steps gets the later one's row" with scenarios {
+  with_tool(() => {
+    expect run_command("{round_the_ring} --speed 25 --duration 20 --every 2.5").stdout == """
+      The city survives to day 20 (year 1, northern spring).
+      One route goes 10,553 km from 2.5°N 97.5°E to 2.5°N 2.5°E, at up to 23.14 km/h.
+      In each step of 24 hours, the city can go 600 km. A pixel is 556 km tall.
+      Saved maps.svg and route.csv (9 of 21 rows) in twilight-maps.
+
+      """
+    expect saved_days() == "day 0 3 5 8 10 13 15 18 20"
+  })
+}
+
+test "a doomed city's last row is saved" with scenarios {
+  with_tool(() => {
+    expect run_command("{round_the_ring} --speed 5 --duration 24 --every 2").stdout == """
+      All routes end on day 4 (year 1, northern spring).
+      One of the last routes goes 0 km from 2.5°N 92.5°E to 2.5°N 92.5°E, at up to 0 km/h.
+      In each step of 24 hours, the city can go 120 km. A pixel is 556 km tall.
+      Caution: whole pixels may cost the city up to 100% of its speed. Try a larger --width.
+      Saved maps.svg and route.csv (3 of 4 rows) in twilight-maps.
+
+      """
+    expect saved_days() == "day 0 2 3"
+  })
+}
+
+test "a day that ties with a step as typed gets that step's row" with scenarios {
+  standing = "{on_the_ring} --day 72 --speed 0 --start 2 92"
+  with_tool(() => {
+    expect run_command("{standing} --step 0.1 --duration 0.7 --every 0.2").stdout == """
+      The city survives to day 0.7 (year 1, northern spring).
+      One route goes 0 km from 2.5°N 92.5°E to 2.5°N 92.5°E, at up to 0 km/h.
+      In each step of 2.4 hours, the city can go 0 km. A pixel is 556 km tall.
+      Saved maps.svg and route.csv (5 of 8 rows) in twilight-maps.
+
+      """
+    expect saved_days() == "day 0 0.2 0.4 0.6 0.7"
+  })
+}
+
+test "a city with nowhere to start has 0 of 0 rows" with scenarios {
+  with_tool(() => {
+    write_file("sea", ".\n")
+    expect run_command("--seas sea --width 72 --step 1 --every 7").stdout == """
+      All routes end on day 0 (year 1, northern spring): no land is in the chosen twilight.
+      In each step of 24 hours, the city can go 384 km. A pixel is 556 km tall.
+      Saved maps.svg and route.csv (0 of 0 rows) in twilight-maps.
+
+      """
+    expect read_file("twilight-maps/route.csv") == csv_header
+  })
+}
+
+test "the help describes --every" with scenarios {
+  with_tool(() => {
+    help = run_command("--help").stdout
+    expect help.lines().any(line => line.contains("--every DAYS") and line.contains("route.csv"))
   })
 }

@@ -33,6 +33,7 @@ pub data Options {
   step: Positive?,      // the longest time step, if not one that suits the sun and the city
   width: Width = 720,   // the map's width
   maps: MapCount = 9,   // how many dates to draw (at least 1)
+  interval: Positive?,  // thin route.csv to a row every DAYS, plus its last row and those of calls
   out: cli.File?,       // the folder to write to, if not twilight-maps
 } where band.0 < band.1, "--band needs the lower height first"
 
@@ -50,6 +51,7 @@ pub Options is cli.Cli {
   duration as "--duration DAYS",
   step as "--step DAYS",
   width as "--width PIXELS",
+  interval as "--every DAYS",
   out as "-o --out FOLDER"
 }
 

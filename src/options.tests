@@ -12,6 +12,7 @@ fn upright() -> Options {
     calls: none,
     duration: none,
     step: none,
+    interval: none,
     out: none,
   }
 }

@@ -228,25 +228,33 @@ fn call_names(outcome: Outcome) -> List<Text> {
   names
 }
 
-pub fn route_csv(outcome: Outcome) -> Text {
+fn csv_header(outcome: Outcome) -> Text {
+  call = if outcome.calls.is_empty() { "" } else { ",call" }
+  "day,latitude,longitude,sun_height,side,km_per_hour{call}\n"
+}
+
+fn csv_row(outcome: Outcome, step: Int, call_name: Str) -> Text {
   journey = outcome.journey
   grid = journey.land.grid
-  (has_calls, names) = (not outcome.calls.is_empty(), call_names(outcome))
-  var text =
-    "day,latitude,longitude,sun_height,side,km_per_hour{if has_calls { ",call" } else { "" }}\n"
-  for step, pixel in outcome.route {
-    sky = journey.sky(step)
-    var cells: List<Text> = [
-      number(journey.time(step), places_for(journey.time(1), 6)),
-      number(grid.latitude(pixel.row).to_degrees(), 6),
-      number(grid.longitude(pixel.column).to_degrees(), 6),
-      number(sky.sun_height(grid.center(pixel)), 3),
-      if sky.is_on_side(grid.center(pixel), :dusk) { "dusk" } else { "dawn" },
-      move_speed(journey, outcome.km_to(step), 3),
-    ]
-    if has_calls { cells.push(names[step]) }
-    csv.add_exact_row(edit text, cells, ',', line_ending: :lf)
-  }
+  (pixel, sky) = (outcome.route[step], journey.sky(step))
+  var cells: List<Text> = [
+    number(journey.time(step), places_for(journey.time(1), 6)),
+    number(grid.latitude(pixel.row).to_degrees(), 6),
+    number(grid.longitude(pixel.column).to_degrees(), 6),
+    number(sky.sun_height(grid.center(pixel)), 3),
+    if sky.is_on_side(grid.center(pixel), :dusk) { "dusk" } else { "dawn" },
+    move_speed(journey, outcome.km_to(step), 3),
+  ]
+  if not outcome.calls.is_empty() { cells.push(call_name) }
+  var row = ""
+  csv.add_exact_row(edit row, cells, ',', line_ending: :lf)
+  row
+}
 
+// It has a row for each of these steps of the route.
+pub fn route_csv(outcome: Outcome, steps: [Int]) -> Text {
+  names = call_names(outcome)
+  var text = csv_header(outcome)
+  for step in steps { text.add(csv_row(outcome, step, names[step])) }
   text
 }

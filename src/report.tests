@@ -2,6 +2,7 @@ import random
 import ./grid { Direction, direction }
 import ./planet { Season }
 import ./route { plan }
+import ./thinning { kept_steps }
 import ./worlds { belt, number_after, random_calls, random_world, shrunken_world, upright_world }
 
 test "numbers lose only the zeros after the point" {
@@ -105,7 +106,7 @@ test "at any scale, each figure is within 5%, and no speed is above the city's" 
   outcome = plan(journey)
   text = summary(outcome)
   var length = 0.0, top_speed = 0.0
-  for step, line in route_csv(outcome).lines()[1..] {
+  for step, line in route_csv(outcome, kept_steps(outcome, none)).lines()[1..] {
     speed = outcome.km_to(step) / journey.step_hours()
     cells = line.split(',').map(cell => cell.to_float())
     expect cells[0] is some(day) and (day - journey.time(step)).abs() <= 0.05 * journey.time(1)
@@ -265,6 +266,6 @@ test "any name reads back whole from the route's last column" (name: Text) {
   pixel = Pixel { row: 17, column: 54 }
   call = Call { name, pixel, earliest: 0, latest: 0, rest: 0 }
   outcome = plan(Journey { ..upright_world("#", 0.0), start: pixel }, [call])
-  rows = csv.rows(route_csv(outcome), ',')
+  rows = csv.rows(route_csv(outcome, kept_steps(outcome, none)), ',')
   expect rows.map(row => row[6..]) == [["call"], [name], [""]]
 }
