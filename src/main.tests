@@ -188,6 +188,9 @@ test "at the edges of every option, a run is refused or gives numbers" (seed: In
     arguments.add(" --{name} {choices[rng.below(choices.size)]}")
   }
 
+  intervals = sizes.split(',').list()
+  arguments.add(each("", " --every {intervals[rng.below(intervals.size)]}"))
+
   with_tool(() => {
     write_file("land", "###.")
     write_file(
@@ -614,5 +617,49 @@ test "the help describes --every" with scenarios {
   with_tool(() => {
     help = run_command("--help").stdout
     expect help.lines().any(line => line.contains("--every DAYS") and line.contains("route.csv"))
+  })
+}
+
+test "a thinned route has each call's rows, and the speeds of single moves" with scenarios {
+  with_tool(() => {
+    summary = summary_with_calls(
+      "{round_the_ring} --speed 25 --start 1 101 --duration 9 --every 7 -o out",
+      "Reef, 40, 0\nMill, 1, 86, rest 1",
+    )
+    expect summary.contains(
+      "Calls at Mill on day 3 (year 1, northern spring), and stays until day 4."
+    )
+    expect summary.ends_with("\nSaved maps.svg and route.csv (5 of 10 rows) in out.\n")
+    expect read_file("out/route.csv") == """
+      day,latitude,longitude,sun_height,side,km_per_hour,call
+      0,2.5,102.5,-12.488,dusk,0,
+      3,2.5,87.5,-12.488,dusk,23.144,Mill
+      4,2.5,87.5,-17.483,dusk,0,Mill
+      7,2.5,72.5,-17.483,dusk,23.144,
+      9,2.5,62.5,-17.483,dusk,23.144,
+
+      """
+  })
+}
+
+test "--every only drops rows, never a call's, and changes nothing else" (seed: Int)
+    with scenarios {
+  var rng = random.new(seed)
+  world = "--seed {rng.below(1000)} --width 12 --band -50 10 --speed {rng.below(60)} --maps 2"
+  arguments = "{world} --step 5 --duration {rng.between(1, 90)} -o out{each("", " --calls story")}"
+  with_tool(() => {
+    write_file("story", "Gate, 45, 105, from 3, rest {rng.below(12)}\nMine, -15, 45")
+    summary = run_command(arguments).stdout
+    (some(whole), picture) = saved_files() else panic("the route is saved")
+    thinned_summary = run_command("{arguments} --every {rng.between(1, 400)}e-1").stdout
+    (some(thinned), thinned_picture) = saved_files() else panic("the route is saved")
+
+    (lines, kept) = (whole.lines(), thinned.lines())
+    expect kept
+      == lines.filter(line => kept.has(line) or line.ends_with("Gate") or line.ends_with("Mine"))
+    expect kept.first_items(2) == lines.first_items(2) and kept.last() == lines.last()
+    expect thinned_picture == picture
+    expect thinned_summary
+      == summary.replace("route.csv", "route.csv ({kept.size - 1} of {lines.size - 1} rows)")
   })
 }
