@@ -46,6 +46,20 @@ fn report_error(exit_code: u8, message: Str) -> u8 {
 }
 
 fn main() -> u8 {
+  // However few rows are saved, the picture and the summary are of the whole route that was
+  // planned.
+  claim before atlas.draw(drawn, _) {
+    last route.plan returned planned and identical(drawn, planned)
+  }
+
+  claim before report.summary(told) {
+    last route.plan returned planned and identical(told, planned)
+  }
+
+  claim before report.route_csv(listed, _) {
+    last route.plan returned planned and identical(listed, planned)
+  }
+
   options = cli.read<Options>("twilight") catch e { return cli.report(e) }
   journey = read_journey(options) catch e {
     return match e {

@@ -152,3 +152,15 @@ pub fn Options.journey(self, drawing: Str?) -> Journey {
   check_start(journey)
   journey
 }
+
+pub proof fn thinning_leaves_the_journey_alone(
+  options: Options,
+  interval: Positive?,
+  drawing: Str?,
+) {
+  claim if options.journey(drawing) returns whole {
+    if Options { ..options, interval }.journey(drawing) returns thinned {
+      identical(thinned, whole)
+    }
+  }
+}

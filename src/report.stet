@@ -253,6 +253,11 @@ fn csv_row(outcome: Outcome, step: Int, call_name: Str) -> Text {
 
 // It has a row for each of these steps of the route.
 pub fn route_csv(outcome: Outcome, steps: [Int]) -> Text {
+  // A step's row is the same whichever other steps have one.
+  claim result
+    == csv_header(outcome)
+      + steps.map(step => csv_row(outcome, step, call_names(outcome)[step])).join("")
+
   names = call_names(outcome)
   var text = csv_header(outcome)
   for step in steps { text.add(csv_row(outcome, step, names[step])) }
