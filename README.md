@@ -12,7 +12,7 @@ Build it with `stet build -o tmp/twilight`. With no options, it invents a planet
     Saved maps.svg and route.csv in twilight-maps.
 
 - **maps.svg** opens in a browser. It has the whole route, and then nine dates, each as a flat map and from above both poles. Gold marks everywhere that the city could be by then.
-- **route.csv** has the city's place, its speed and the sun's height at every time step.
+- **route.csv** has the city's place, its speed and the sun's height at every time step, unless `--every` thins it.
 
 Here is a planet with drawn seas, and then a city that needs dusk, has a set start and doesn't make it:
 
@@ -55,6 +55,16 @@ A missed call gets the first of these reasons that applies. Only the last depend
 
 route.csv gains a last column, `call`, with the name from arrival to the end of the rest. maps.svg lists the calls, and marks each place on the whole route's maps, with a green diamond if it's made and a white cross if it's missed.
 
+## A shorter route.csv
+`--every DAYS` keeps the row of the first time step on or after day 0, DAYS, twice DAYS and so on. It also keeps the route's last row, whether or not the city survives. So with steps of one day, `--duration 24 --every 7` keeps days 0, 7, 14, 21 and 24. The last line printed says how many rows were saved, out of how many there would be without it:
+
+    $ tmp/twilight --every 30 | tail -1
+    Saved maps.svg and route.csv (13 of 209 rows) in twilight-maps.
+
+With `--calls`, each call that's made keeps its rows too, from its arrival to the end of its rest.
+
+The verdict, the route and maps.svg are the same as without `--every`, and so is each row that's kept. So `km_per_hour` is the speed of the one move that ends at that step, and not an average since the row above. The city needn't go straight from one row to the next.
+
 ## How exact it is
 The city moves between the centers of pixels, along great circles that touch no sea. So the verdict is for that map and those time steps.
 
@@ -85,6 +95,9 @@ A route *keeps the rules* if it begins at `--start` when that's given, each stop
 - For each call that's made, the route is on its pixel from its arrival to the end of its rest. It arrives within its dates, and after the earlier calls have ended.
 - If a call is missed, no route that lasts longest could make it after the earlier calls that were made, on any dates. Which reason is given, and that the dates chosen are the earliest, are only tested.
 - The summary has a line for each call, which says whether it's made and, if so, when it arrives.
+- The steps that `--every` keeps are steps of the route, in order, and none comes twice. They include its first and last, and every step of each call that's made. With no `--every`, all are kept. Which other steps it keeps is only tested.
+- Whichever steps are kept, the CSV is the same header and then the same row for each of them.
+- `--every` changes nothing about the planet, the city or the time steps that are made from the options. The summary, the picture and the rows all come from the search's whole result. That the option reaches the search in no other way is only tested.
 - The gold for each date is exactly the pixels where some route that keeps the rules can be on that date, and that date's marker is at the route's stop.
 - The search's table of moves has every move that's within the city's speed, and no other. The columns between two pixels are counted the shorter way around, even across the map's edge.
 - Each height of the sun is exactly one of day (above the band), twilight (in it) and night (below it), going by the sines of the band's two ends. For each date, each pixel is in exactly one layer of light, which is the one for its light on that date and its ground.
@@ -94,7 +107,7 @@ A route *keeps the rules* if it begins at `--start` when that's given, each stop
 
 **Where the proofs stop**
 - They take as given the time of each step, where the sun is, its height at a pixel and whether it's rising, which pixels are land, which pixel `--start` or a call is in, which steps a call's days come to, the formulas for a move's length and for the distance that the city can go in a step, and the test for water along a move. Those use sines, or come from the input, and are only tested.
-- They end at the route, the layers and the markers. Writing those as SVG and CSV, and a step as a date, is only tested.
+- They end at the route, the layers and the markers. Writing those as SVG and as the cells of a row, and a step as a date, is only tested.
 - They're about runs that finish. Picking the route is proved to find a stop at each step, but the program as a whole isn't proved never to panic. The route isn't checked again at run time.
 
 **Only tested**
@@ -104,6 +117,7 @@ A route *keeps the rules* if it begins at `--start` when that's given, each stop
 - The search as a whole, against trying every move on 400 small planets.
 - Reading the list of calls, and turning its days into steps, against exact arithmetic.
 - Each call's date, or its reason for being missed, against trying every choice of dates on 600 small planets. That the route is the usual one if no call is made.
+- Which days `--every` keeps, against exact arithmetic, and the counts of rows in the last line. That a whole run with it has the same summary, picture and rows as one without.
 - The share in the caution about whole pixels. That a city on the equator survives if it outruns the twilight by more than that share, and that four times the width at least halves it.
 - When the caution about the sun is given, against how fast the sun's position changes.
 - Which routes get the caution about halfway points, and its figure, against walking half of each move on small planets. That such a point is half of the move's length from each end, even between opposite points.
@@ -119,3 +133,5 @@ Three scripts check the saved files against test/model.py, which has its own sun
 - test/calls.py tries every choice of dates for drawn lists of calls, at width 120, and checks the summary's lines and route.csv.
 
 test/ten_calls.py checks that ten calls on the default planet take under 30 times as long as none.
+
+test/thinning.py thins routes of over 20,000 steps, and checks the rows against exact fractions.
