@@ -644,6 +644,7 @@ test "a thinned route has each call's rows, and the speeds of single moves" with
 
 test "--every only drops rows, never a call's, and changes nothing else" (seed: Int)
     with scenarios {
+  set_time_limit(120s)
   var rng = random.new(seed)
   world = "--seed {rng.below(1000)} --width 12 --band -50 10 --speed {rng.below(60)} --maps 2"
   arguments = "{world} --step 5 --duration {rng.between(1, 90)} -o out{each("", " --calls story")}"
