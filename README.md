@@ -85,32 +85,40 @@ There's also a quicker check. Raise `--speed` until, less the share in its cauti
 On four cores the default takes about a second. `--width 4320` takes about a minute, and a year of 24-hour days at 900 km/h about 20 seconds. A very fast city or sun needs many steps, and takes longer in proportion. A long `--step` is slow on a fine map: `--step 10` takes 2 seconds at width 720, and 30 at 1440. Each call can add about as long as a run with none, or twice that if it's missed, so ten take 3 to 10 seconds on the default planet. A call that's never in twilight for long enough is tried at every step of its dates, even after all routes end, which takes about 12 seconds for a million steps.
 
 ## What's proved and what's tested
-A route *keeps the rules* if it begins at `--start` when that's given, each stop is on land and in the chosen twilight, and each move is within the city's speed and touches no sea.
+The proofs are about the map's pixels and the run's time steps. A route has one stop at each step, at a pixel's center. It *keeps the rules* if it begins at `--start` when that's given, each stop is on land and in the chosen twilight, and each move is within the city's speed and touches no sea. Nothing is proved about the light between two stops.
 
 **Proved**
-- The search gets the planet, radius, speed, band, side and duration that the options hold.
-- The route that's found keeps the rules, and no route that keeps them lasts longer.
-- The summary begins with the verdict. "The city survives" is said only if that route lasts to the end. "All routes end" names the first step that no route gets to.
-- With calls, that's still so: they never shorten the route, or change the verdict or the gold.
-- For each call that's made, the route is on its pixel from its arrival to the end of its rest. It arrives within its dates, and after the earlier calls have ended.
-- If a call is missed, no route that lasts longest could make it after the earlier calls that were made, on any dates. Which reason is given, and that the dates chosen are the earliest, are only tested.
-- The summary has a line for each call, which says whether it's made and, if so, when it arrives.
-- The steps that `--every` keeps are steps of the route, in order, and none comes twice. They include its first and last, and every step of each call that's made. With no `--every`, all are kept. Which other steps it keeps is only tested.
-- Whichever steps are kept, the CSV is the same header and then the same row for each of them.
-- `--every` changes nothing about the planet, the city or the time steps that are made from the options. The summary, the picture and the rows all come from the search's whole result. That the option reaches the search in no other way is only tested.
-- The gold for each date is exactly the pixels where some route that keeps the rules can be on that date, and that date's marker is at the route's stop.
-- The search's table of moves has every move that's within the city's speed, and no other. The columns between two pixels are counted the shorter way around, even across the map's edge.
-- Each height of the sun is exactly one of day (above the band), twilight (in it) and night (below it), going by the sines of the band's two ends. For each date, each pixel is in exactly one layer of light, which is the one for its light on that date and its ground.
-- When a moving city's routes end after day 0, the summary ends with the caution about whole pixels. So it does when a moving city that has somewhere to start misses a call for one of the last three reasons.
-- When a move's halfway point is worked out to be more than 1° outside the band, the summary has the caution about it. Working out that point and its sun, and the caution's figure, are only tested.
-- When all routes end and the band is found to be narrower than a pixel, the summary has the caution about that. Comparing the two widths is only tested.
+- The planet, radius, speed, band, side and duration are taken from the options unchanged.
+- The route keeps the rules, even across the map's edge, and no route that keeps them lasts longer.
+- The summary begins with the verdict. "The city survives" is said only if the route lasts to the end. "All routes end" names the first step that no route gets to.
+- Calls never shorten the city's life, or change the verdict or the gold.
+- When a call is made, the city arrives within its dates and after the earlier calls have ended. It stays on that pixel to the end of its rest.
+- When a call is missed, no route that lasts longest could make it after the earlier calls that were made, on any dates.
+- The summary says whether each call is made and, if so, when the city arrives.
+- `--every` keeps the route's first and last steps, and every step of each call that's made. The steps that it keeps are in order, and none comes twice. Without it, all are kept.
+- A step's row in route.csv is the same whichever other steps are kept.
+- `--every` doesn't change the planet, the city or the time steps. The summary and the picture are of the whole route.
+- On each date's maps, the gold is exactly where a route that keeps the rules could be on that date, and the marker is at the city's stop.
+- On each date's maps, each pixel is exactly one of day (sun above the band), twilight (in it) and night (below it), and is shown as land or sea to match its ground.
+- The summary has the caution about whole pixels if a moving city's routes end after day 0. It also has it if a moving city with somewhere to start misses a call for one of the last three reasons.
+- The summary has the caution about halfway points if one is found to be over 1° outside the band. It has the caution about a narrow band if all routes end and the band is found to be narrower than a pixel.
 
 **Where the proofs stop**
-- They take as given the time of each step, where the sun is, its height at a pixel and whether it's rising, which pixels are land, which pixel `--start` or a call is in, which steps a call's days come to, the formulas for a move's length and for the distance that the city can go in a step, and the test for water along a move. Those use sines, or come from the input, and are only tested.
-- They end at the route, the layers and the markers. Writing those as SVG and as the cells of a row, and a step as a date, is only tested.
-- They're about runs that finish. Picking the route is proved to find a stop at each step, but the program as a whole isn't proved never to panic. The route isn't checked again at run time.
 
-**Only tested**
+The proofs trust these parts, which are only tested. A mistake in one could give a wrong route or verdict.
+- **The input:** reading the options and files, which pixels are land, which pixel `--start` or a call is in, and which steps a call's days come to.
+- **The sun:** the time of each step, and the sun's height at a pixel and whether it's rising.
+- **Moves:** a move's length, how far the city can go in a step, and whether a move touches sea.
+
+These are only tested too:
+- **Choices:** the reason given for a missed call, that a call's date is the earliest, and which other steps `--every` keeps.
+- **Cautions:** finding that a halfway point is outside the band or that a band is narrow, every caution's figure, and all of the caution about the sun.
+- **The output:** turning a step into a date, the figures and names in a row, the route's line, the whole route's maps, and writing the SVG.
+- **The command as a whole:** that it hands each option to the right part, and prints and saves what comes back. So it's only tested that a whole run gives the same answer with and without `--every`.
+
+The proofs are about runs that finish. The program isn't proved never to crash, and the route isn't checked again at run time.
+
+**What the tests check**
 - The sun's position, against Earth's almanac and a separate program, and dawn and dusk against how that position changes.
 - Distances and the speed's limit, against the angle between vectors, including across the edge and over a pole.
 - Water along a move, against walking the arc in small steps on grids up to 60 pixels wide, and that a pixel is sea just if some drawn sea overlaps it.
