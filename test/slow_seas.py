@@ -42,3 +42,16 @@ for arguments, route in [
 ]:
     summary = run(arguments, most_seconds)
     assert f" goes {route}, " in summary[1], summary
+
+# Seas of any shape can cut land off, with short moves or long ones. Both poles are in twilight at
+# the start of the year, and that's where the most moves lead to each pixel.
+for step in ["", WEEKLY, f"--speed {rng.randint(20, 200)} --step {rng.randint(2, 10)}"]:
+    gap, moat, wetness = rng.randint(30, 180), rng.randint(2, 10), rng.uniform(0.02, 0.4)
+    for seas in [
+        drawn("straits", 360, 1, lambda row, column: column % gap == 0),
+        drawn("moats", 1, 180, lambda row, column: row in (moat, 179 - moat)),
+        drawn("slanting-canals", 360, 180, lambda row, column: (row + column) % gap == 0),
+        drawn("lakes", 180, 90, lambda row, column: rng.random() < wetness),
+        f"--seed {rng.randrange(1000)} --sea-percent {rng.randint(10, 90)}",
+    ]:
+        run(f"{seas} {step} --duration 60", most_seconds)
