@@ -129,3 +129,50 @@ test "between opposite points, the halfway point is on the way over the north po
   (from, to) = each((at(0, 1), at(3, 5)), (at(3, 5), at(0, 1)))
   expect (halfway(Grid(8), from, to) - Grid(8).center(at(1, 5))).length() < 1e-12
 }
+
+// Works out the arc's latitude at each column's edge, and looks at each pixel in between.
+fn is_dry_by_latitudes(land: Land, from: Pixel, to: Pixel) -> Bool {
+  grid = land.grid
+  east = grid.columns_east(to.column, from.column)
+  span = F64(east.abs()) * grid.pixel_angle()
+  a = grid.latitude(to.row).tan()
+  b = (grid.latitude(from.row).tan() - a * span.cos()) / span.sin()
+  var entry = grid.latitude(to.row), was_rising = b > 0.0
+  for crossed in 0..=east.abs() {
+    x = min((F64(crossed) + 0.5) * grid.pixel_angle(), span)
+    exit = (a * x.cos() + b * x.sin()).atan()
+    is_rising = b * x.cos() - a * x.sin() > 0.0
+    north = if was_rising and not is_rising { a.hypot(b).atan() } else { max(entry, exit) }
+    south = if is_rising and not was_rising { -a.hypot(b).atan() } else { min(entry, exit) }
+    column = u16((to.column + east.sign() * crossed).floor_mod(grid.width))
+    for row in grid.pixel_at(north + 1e-9, 0.0).row..=grid.pixel_at(south - 1e-9, 0.0).row {
+      if not land.has(at(row, column)) { return false }
+    }
+
+    entry = exit
+    was_rising = is_rising
+  }
+
+  true
+}
+
+test "among many lakes, going by tangents finds the same water as going by latitudes" (seed: Int) {
+  var rng = random.new(seed)
+  grid = Grid(2 * rng.between(2, 40))
+  wetness = 0.3 * rng.float().powi(2)
+  is_wet = List.filled_by(grid.width * grid.height(), _ => rng.chance(wetness))
+  land = Land.select(grid, pixel => not is_wet[pixel.row * grid.width + pixel.column])
+  everywhere = Region.select(grid, _ => true).pixels()
+  to = everywhere[rng.below(everywhere.size)]
+  for from in everywhere {
+    if (Int(from.column) - to.column) % (grid.width / 2) == 0 { continue }  // on a meridian
+    expect is_dry_between(land, from, to) == is_dry_by_latitudes(land, from, to)
+  }
+}
+
+test "the steepest arcs on the widest map have slopes" {
+  grid = Grid(65_534)
+  (last_row, half) = (u16(grid.height() - 1), u16(grid.width / 2))
+  from = each(at(last_row, 1), at(0, half - 1))
+  expect slope_back(grid, from, at(0, 0)) is some(slope) and 4e8 < slope.abs() < 5e8
+}

@@ -18,12 +18,22 @@ pub fn direction(latitude: F64, longitude: F64) -> Direction {
 pub fn latitude_of(point: Direction) -> F64 { point.z.atan2(point.x.hypot(point.y)) }
 pub fn longitude_of(point: Direction) -> F64 { point.y.atan2(point.x) }
 
-type Fraction = F64 where 0.0 <= it <= 1.0
+pub type Fraction = F64 where 0.0 <= it <= 1.0
 
-data Parallel { sin: F64, cos: Fraction }
+// The tangent of a row's latitude. On the widest map, the first row's is about 21,000.
+pub type Tangent = F64 where -1e5 <= it <= 1e5
+
+data Parallel { sin: F64, cos: Fraction, tan: Tangent }
 data Meridian { sin: F64, cos: F64 }
 
-fn Parallel.new(latitude: F64) -> Parallel { Parallel { sin: latitude.sin(), cos: latitude.cos() } }
+// A difference in longitude, of less than half of the way around.
+pub data Turn { sin: Fraction, cos: F64 where -1.0 <= it <= 1.0 }
+
+fn Parallel.new(latitude: F64) -> Parallel {
+  Parallel { sin: latitude.sin(), cos: latitude.cos(), tan: latitude.tan() }
+}
+
+fn Turn.new(angle: F64) -> Turn { Turn { sin: angle.sin(), cos: angle.cos() } }
 
 fn Meridian.new(longitude: F64) -> Meridian {
   Meridian { sin: longitude.sin(), cos: longitude.cos() }
@@ -35,8 +45,9 @@ pub type Grid {
   latitudes: List<Parallel>,
   longitudes: List<Meridian>,
   haversines: List<Fraction>,  // of each number of columns, up to half of the way around
+  turns: List<Turn>,           // for each number of half columns
 }
-  claim @latitudes.size == @width / 2 and @longitudes.size == @width
+  claim @latitudes.size == @width / 2 and @longitudes.size == @width and @turns.size == @width
   claim @haversines.size == @width / 2 + 1 and never_falls(@haversines)
 
 spec fn never_falls(values: [Fraction]) -> Bool {
@@ -53,6 +64,7 @@ pub fn Grid.new(width: Width) -> Grid {
     latitudes: List.filled_by(width / 2, row => Parallel(row_latitude(width, row))),
     longitudes: List.filled_by(width, column => Meridian(column_longitude(width, column))),
     haversines: column_haversines(width),
+    turns: List.filled_by(width, halves => Turn(F64(halves) / 2.0 * (tau / F64(width)))),
   }
 }
 
@@ -91,7 +103,10 @@ pub fn Grid.pixel_share(self, row: Int) -> F64 {
   @latitudes[row].cos * (@pixel_angle() / 2.0).sin() / F64(@width)
 }
 
-// These three are of a pixel's center.
+pub fn Grid.turn(self, half_columns: Int) -> Turn { @turns[half_columns] }
+
+// These four are of a pixel's center.
+pub fn Grid.tangent(self, row: Int) -> Tangent { @latitudes[row].tan }
 pub fn Grid.latitude(self, row: Int) -> F64 { row_latitude(@width, row) }
 pub fn Grid.longitude(self, column: Int) -> F64 { column_longitude(@width, column) }
 
@@ -104,7 +119,7 @@ pub fn Grid.center(self, pixel: Pixel) -> Direction {
 }
 
 // The south pole belongs to the last row.
-pub fn Grid.row_at(self, latitude: F64) -> u16 {
+fn Grid.row_at(self, latitude: F64) -> u16 {
   u16(((pi / 2.0 - latitude) / @pixel_angle()).floor().to_int_clamped(0, @height() - 1))
 }
 

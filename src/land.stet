@@ -3,19 +3,35 @@ import math { pi, tau }
 import parallel
 import random
 import ./grid { Direction, Grid, Pixel, direction }
+import ./waters { Waters }
 
-pub type Land { pub readonly grid: Grid, is_dry: List<Bool> }
+pub type Land {
+  pub readonly grid: Grid,
+  is_dry: List<Bool>,
+  waters: List<Waters>,  // for each column
+}
+  claim @is_dry.size == @grid.width * @grid.height() and @waters.size == @grid.width
 
 pub fn Land.select(grid: Grid, is_land: pure fn(Pixel) -> Bool) -> Land {
   is_dry = parallel.filled_by(grid.width * grid.height(), at => {
     is_land(Pixel { row: u16(at / grid.width), column: u16(at % grid.width) })
   })
 
-  Land { grid, is_dry }
+  waters = parallel.filled_by(grid.width, column => {
+    Waters(grid, row => not is_dry[row * grid.width + column])
+  })
+
+  Land { grid, is_dry, waters }
 }
 
 pub fn Land.has(self, pixel: Pixel) -> Bool {
   @grid.has(pixel) and @is_dry[pixel.row * @grid.width + pixel.column]
+}
+
+// A negative number of columns goes west.
+pub fn Land.waters_east_of(self, pixel: Pixel, columns: Int) -> read Waters {
+  (at, width) = (pixel.column + columns, @grid.width)
+  @waters[if at < 0 { at + width } else if at >= width { at - width } else { at }]
 }
 
 // Lines and columns are counted from 1.
