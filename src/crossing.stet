@@ -90,6 +90,10 @@ fn is_dry_to_pole(land: Land, from: Pixel, polar_row: Int) -> Bool {
   true
 }
 
+pub fn is_dry_to_either_pole(land: Land, from: Pixel) -> Bool {
+  is_dry_to_pole(land, from, 0) or is_dry_to_pole(land, from, land.grid.height() - 1)
+}
+
 // For pixels on opposite meridians.
 fn is_dry_over_pole(land: Land, from: Pixel, to: Pixel) -> Bool {
   height = land.grid.height()
@@ -103,6 +107,7 @@ fn is_dry_along(land: Land, origin: Pixel, way: Way, slope: Slope, columns: Size
 
   claim if result { gets_through(land, origin, way, slope, columns) }
 
+  // The last half column comes first, since that's the part that a `Sight` leaves out.
   last = Passage { ..Passage(land.grid, origin, columns), exit: land.grid.turn(2 * columns) }
   if not last.is_dry(land.waters_east_of(origin, way * columns), slope) { return false }
 

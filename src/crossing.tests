@@ -2,6 +2,7 @@ import math { tau }
 import random
 import ./grid { latitude_of, longitude_of }
 import ./region { Region }
+import ./worlds { lake_country }
 
 fn at(row: u16, column: u16) -> Pixel { Pixel { row, column } }
 
@@ -160,8 +161,7 @@ test "among many lakes, going by tangents finds the same water as going by latit
   var rng = random.new(seed)
   grid = Grid(2 * rng.between(2, 40))
   wetness = 0.3 * rng.float().powi(2)
-  is_wet = List.filled_by(grid.width * grid.height(), _ => rng.chance(wetness))
-  land = Land.select(grid, pixel => not is_wet[pixel.row * grid.width + pixel.column])
+  land = lake_country(edit rng, grid, wetness)
   everywhere = Region.select(grid, _ => true).pixels()
   to = everywhere[rng.below(everywhere.size)]
   for from in everywhere {

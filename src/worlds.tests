@@ -31,12 +31,18 @@ pub fn belt(line: Str) -> Text {
   "{sea}{line}\n{line}\n{sea}"
 }
 
+// Each pixel has this chance of being sea.
+pub fn lake_country(edit rng: random.Rng, grid: Grid, wetness: F64) -> Land {
+  is_wet = List.filled_by(grid.width * grid.height(), _ => rng.chance(wetness))
+  Land.select(grid, pixel => not is_wet[pixel.row * grid.width + pixel.column])
+}
+
 // A small, coarse world with scattered lakes, and moves from none at all to half of the way around.
 pub fn random_world(seed: Int) -> Journey {
   var rng = random.new(seed)
   grid = Grid(2 * rng.between(2, 11))
   wetness = 0.4 * rng.float()
-  is_wet = List.filled_by(grid.width * grid.height(), _ => rng.chance(wetness))
+  land = lake_country(edit rng, grid, wetness)
   low = 60.0 * rng.float() - 50.0
   var journey = Journey {
     planet: Planet {
@@ -47,7 +53,7 @@ pub fn random_world(seed: Int) -> Journey {
       perihelion: 360.0 * rng.float(),
     },
     radius: 24.0,
-    land: Land.select(grid, pixel => not is_wet[pixel.row * grid.width + pixel.column]),
+    land,
     band: Band(low, low + 10.0 + 50.0 * rng.float()),
     side: Side.all[rng.below(3)],
     speed: 3.3 * rng.float().powi(2),
