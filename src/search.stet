@@ -8,6 +8,7 @@ import ./land { Land }
 import ./light { Sky }
 import ./reach { Reach, Source }
 import ./region { Region, Run, covers, runs_in_row }
+import ./sight { Sight }
 
 spec fn is_open_move(land: Land, source: Source, from: Pixel, to: Pixel) -> Bool {
   land.grid.has(from)
@@ -21,28 +22,49 @@ spec fn has_open_move(land: Land, source: Source, to: Pixel) -> Bool {
   any from: Pixel { is_open_move(land, source, from, to) }
 }
 
+// Following this many moves takes about as long as making a `Sight`. It only affects the speed.
+const quick_tries = 32
+
 fn can_arrive(land: Land, sources: [Source], to: Pixel) -> Bool {
   claim result == any source in sources { has_open_move(land, source, to) }
 
   // Short moves are the cheapest to follow and the likeliest to be dry, so they're tried first.
-  var is_any_in_reach = false
+  var tries = 0
   for source in sources {
     from = source.nearest(land.grid, to.column)
     if source.spans(land.grid, from.column, to.column) {
       if is_dry_between(land, from, to) { return true }
-      is_any_in_reach = true
+      tries += 1
+      if tries == quick_tries { break }
     }
   }
 
-  is_any_in_reach and sources.any(source => can_arrive_from(land, source, to))
+  if tries == 0 { return false }
+
+  // Where the sea cuts a place off, there can be thousands of moves left, and all of them wet.
+  widest = sources.max_by(source => source.span) else never
+  sight = Sight(land, to, widest.span)
+  sources.any(source => can_arrive_from(land, sight, source, to))
 }
 
-fn can_arrive_from(land: Land, source: Source, to: Pixel) -> Bool {
-  claim result == has_open_move(land, source, to)
+fn can_arrive_from(land: Land, sight: Sight, source: Source, to: Pixel) -> Bool {
+  require land.grid.has(to)
+
+  claim if sight.misses_nothing(land, to, source.span) { result == has_open_move(land, source, to) }
+
+  grid = land.grid
+  nearest = source.nearest(grid, to.column)
+  if grid.columns_east(nearest.column, to.column).abs() > min(source.span, sight.depth) {
+    return false
+  }
 
   for column in source.run.first..=source.run.last {
     from = Pixel { row: source.run.row, column }
-    if source.spans(land.grid, column, to.column) and is_dry_between(land, from, to) { return true }
+    if source.spans(grid, column, to.column)
+        and sight.has(grid, from, to)
+        and is_dry_between(land, from, to) {
+      return true
+    }
   }
 
   false

@@ -1,6 +1,7 @@
 import random
+import ./grid { Grid }
 import ./light { Band }
-import ./worlds { belt, random_world, upright_world }
+import ./worlds { belt, lake_country, random_world, upright_world }
 
 // Tries every pair of pixels at every step. It measures by vectors and degrees, where the search
 // has haversines and sines.
@@ -44,6 +45,20 @@ test "the search finds the same places as trying every move" {
   }
 
   expect 100 < survivors < 300  // Both endings are well tried.
+}
+
+test "the search finds the same places among lakes on finer maps, where the quick tries run out" {
+  var rng = random.new(each(0..12))
+  (grid, wetness) = (Grid(2 * rng.between(24, 36)), 0.05 + 0.25 * rng.float())
+  journey = Journey {
+    ..random_world(rng.below(1000)),
+    land: lake_country(edit rng, grid, wetness),
+    speed: 0.2 + rng.float(),
+    start: none,
+    steps: 3,
+  }
+
+  expect reachable_places(journey).map(places => places.pixels()) == slow_search(journey)
 }
 
 test "a search by way of stays finds the same places as trying every move" (seed: Int) {
