@@ -464,13 +464,15 @@ test "dates and rests that tie with a step as typed are equal to it" with scenar
       Misses Stone Ford: it isn't in the chosen twilight for long enough within its dates.
       Calls at Last Inn on day 1.1 (year 1, northern spring).
       In each step of 2.4 hours, the city can go 600 km. A pixel is 556 km tall.
+      Caution: whole time steps may cost the city a call. Try a shorter --step.
       Saved maps.svg and route.csv in twilight-maps.
 
       """
   })
 }
 
-test "calls that no speed would help leave the route as it was, with no caution" with scenarios {
+test "calls that no speed would help leave the route as it was, and aren't put down to pixels"
+    with scenarios {
   set_time_limit(120s)
   with_tool(() => {
     calls = """
@@ -485,6 +487,22 @@ test "calls that no speed would help leave the route as it was, with no caution"
       Misses Midyear Fair: no time step is within its dates.
       Misses Long Halt: it isn't in the chosen twilight for long enough within its dates.
       In each step of 41.54 hours, the city can go 664.6 km. A pixel is 55.6 km tall.
+      Caution: whole time steps may cost the city a call. Try a shorter --step.
+      Saved maps.svg and route.csv in twilight-maps.
+
+      """
+  })
+}
+
+test "a rest that fits only with shorter steps is cautioned" with scenarios {
+  set_time_limit(120s)
+  with_tool(() => {
+    expect summary_with_calls("--sea-percent 0", "Camp, 0.2, 96, rest 3.5\n") == """
+      The city survives to day 360 (year 2, northern spring).
+      One route goes 71,778 km from 76.75°S 117.75°W to 0.25°S 96.25°E, at up to 14.78 km/h.
+      Misses Camp: it isn't in the chosen twilight for long enough within its dates.
+      In each step of 41.54 hours, the city can go 664.6 km. A pixel is 55.6 km tall.
+      Caution: whole time steps may cost the city a call. Try a shorter --step.
       Saved maps.svg and route.csv in twilight-maps.
 
       """
