@@ -138,6 +138,8 @@ fn is_narrow(band: Band, map_width: Width) -> Bool {
   band.width_past_rounding() < 360.0 / F64(map_width)
 }
 
+const step_caution = "Caution: whole time steps may cost the city a call. Try a shorter --step."
+
 // A faster city might have made the call.
 fn is_for_want_of_speed(fate: Fate) -> Bool {
   fate is :missed(:out_of_reach | :fatal(_) | :crowded_out)
@@ -164,6 +166,11 @@ pub fn cautions(outcome: Outcome) -> List<Text> {
   spec has_ended = outcome.route.size <= outcome.journey.steps
   claim if has_ended and is_narrow(outcome.journey.band, outcome.journey.land.grid.width) {
     result.has(narrow_caution)
+  }
+
+  // So is a call that's missed because the steps don't suit its dates or its twilight.
+  claim every fate in outcome.fates {
+    if fate is :missed(:no_step | :no_twilight) { result.has(step_caution) }
   }
 
   journey = outcome.journey

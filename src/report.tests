@@ -262,6 +262,17 @@ test "a call that's missed for want of speed cautions a moving city that could s
     == (is_slow and journey.speed > 0.0 and not outcome.route.is_empty())
 }
 
+test "the steps are cautioned just if a call on land has no steps that suit it" (seed: Int) {
+  world = random_world(seed)
+  journey = Journey { ..world, speed: each(world.speed, 0.0) }
+  calls = random_calls(seed, journey)
+  is_lost = calls.any(call => {
+    journey.land.has(call.pixel) and call.openings(journey, journey.steps).is_empty()
+  })
+
+  expect summary(plan(journey, calls)).contains("whole time steps may cost") == is_lost
+}
+
 test "any name reads back whole from the route's last column" (name: Text) {
   pixel = Pixel { row: 17, column: 54 }
   call = Call { name, pixel, earliest: 0, latest: 0, rest: 0 }
