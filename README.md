@@ -45,7 +45,7 @@ Each line has a name with no commas, then north and east. `rest` is how long to 
 
 **Survival comes first,** so the verdict and the gold are the same as with no calls. Going down the list, a call is made if some route that lasts longest can make it after those made so far, on whatever dates. The route shown makes the first of them as early as the others allow, then the second, and so on. A rest takes whole steps, all in twilight, and the next call is at least a step later.
 
-A missed call gets the first of these reasons that applies. Only the last depends on the other calls, and a faster city or a finer map may help with the last three.
+A missed call gets the first of these reasons that applies. Only the last depends on the other calls. A shorter `--step` may help with the second and third, and a faster city or a finer map with the last three.
 1. It's at sea.
 2. No time step is within its dates.
 3. It isn't in the chosen twilight for long enough within its dates.
@@ -80,6 +80,7 @@ There's also a quicker check. Raise `--speed` until, less the share in its cauti
 - *The sun can cross the whole band between two steps,* at its top rate. On a tilted planet with an oval orbit, that rate can be an overestimate.
 - *Halfway through a move, the route is outside the band* by more than 1°, with either verdict. The figure is the worst one, to the nearest degree. Staying put counts as a move, and `--side` plays no part. Only the halfway points of the route that's shown are looked at, so it can stray at other moments with no caution.
 - *The band is narrower than a pixel,* which is 360° divided by the width, and all routes end. Such a band can fall between the pixels' centers, so "no land is in the chosen twilight" may be said when some is.
+- *Whole time steps may cost the city a call,* whenever one is missed for the second or third reason. A rest is rounded up to whole steps, and a call's dates can fall between two.
 - *Whole pixels may cost the city speed,* as above. A call that's missed for one of the last three reasons brings this too, even if the city survives.
 
 On four cores the default takes about a second. `--width 4320` takes about a minute, and a year of 24-hour days at 900 km/h about 20 seconds. A very fast city or sun needs many steps, and takes longer in proportion. A long `--step` is slow on a fine map: `--step 10` takes 2 seconds at width 720, and 30 at 1440. Each call can add about as long as a run with none, or twice that if it's missed, so ten take 3 to 10 seconds on the default planet. A call that's never in twilight for long enough is tried at every step of its dates, even after all routes end, which takes about 12 seconds for a million steps.

@@ -68,7 +68,8 @@ test "at any scale, the area is within 5%" (seed: Int) {
 test "the picture has just the summary's cautions, in the same words and order" (seed: Int) {
   world = random_world(seed)
   band = each(world.band, Band(world.band.low, world.band.low + 10.0))
-  outcome = plan(Journey { ..world, band, steps: each(3, 30) })
+  journey = Journey { ..world, band, steps: each(3, 30) }
+  outcome = plan(journey, each([], random_calls(seed, journey)))
   (svg, summary) = (draw(outcome, 1), report.summary(outcome))
   expect svg.split_in(ascii_set("<>")).filter(text => text.starts_with("Caution"))
     == summary.lines().filter(line => line.starts_with("Caution"))

@@ -140,6 +140,9 @@ fn is_narrow(band: Band, map_width: Width) -> Bool {
 
 const step_caution = "Caution: whole time steps may cost the city a call. Try a shorter --step."
 
+// With shorter steps, the city might have made the call.
+fn is_for_want_of_steps(fate: Fate) -> Bool { fate is :missed(:no_step | :no_twilight) }
+
 // A faster city might have made the call.
 fn is_for_want_of_speed(fate: Fate) -> Bool {
   fate is :missed(:out_of_reach | :fatal(_) | :crowded_out)
@@ -185,6 +188,7 @@ pub fn cautions(outcome: Outcome) -> List<Text> {
     lines.push(narrow_caution)
   }
 
+  if outcome.fates.any(is_for_want_of_steps) { lines.push(step_caution) }
   if pixel_caution(outcome) is some(line) { lines.push(line) }
   lines
 }
