@@ -509,6 +509,44 @@ test "a rest that fits only with shorter steps is cautioned" with scenarios {
   })
 }
 
+test "a causeway that the map loses is cautioned" with scenarios {
+  with_tool(() => {
+    write_file("causeway", "{".\n".repeat(123)}#\n{".\n".repeat(126)}")
+    expect run_command("--seas causeway").stdout == """
+      All routes end on day 0 (year 1, northern spring): no land is in the chosen twilight.
+      In each step of 41.54 hours, the city can go 664.6 km. A pixel is 55.6 km tall.
+      Caution: drawn land that shares a pixel with sea counts as sea. Try a larger --width.
+      Saved maps.svg and route.csv in twilight-maps.
+
+      """
+  })
+}
+
+test "the cautions about calls come in order" with scenarios {
+  with_tool(() => {
+    write_file("ring", "{".......\n".repeat(17)}.######\n{".......\n".repeat(18)}")
+    calls = """
+      Old Quay, 2, -127
+      Fair, 2, 92, from 0.2, by 0.8
+      Last Cape, 2, -180
+      """
+    expect summary_with_calls("{round_the_ring} --speed 25 --duration 16 --start 2 92", calls)
+      == """
+        The city survives to day 16 (year 1, northern spring).
+        One route goes 7,776 km from 2.5°N 92.5°E to 2.5°N 22.5°E, at up to 23.14 km/h.
+        Misses Old Quay: it's at sea.
+        Misses Fair: no time step is within its dates.
+        Misses Last Cape: no route gets there in time.
+        In each step of 24 hours, the city can go 600 km. A pixel is 556 km tall.
+        Caution: whole time steps may cost the city a call. Try a shorter --step.
+        Caution: drawn land that shares a pixel with sea counts as sea. Try a larger --width.
+        Caution: whole pixels may cost the city up to 100% of its speed. Try a larger --width.
+        Saved maps.svg and route.csv in twilight-maps.
+
+        """
+  })
+}
+
 test "a bad list of calls is explained, and nothing is written" with scenarios {
   (file, message) = each(
     ("backward", "--calls: line 3: from is after by"),
