@@ -1,5 +1,6 @@
 import random
 import ./grid { Direction, direction }
+import ./land { Land }
 import ./planet { Season }
 import ./route { plan }
 import ./thinning { kept_steps }
@@ -271,6 +272,47 @@ test "the steps are cautioned just if a call on land has no steps that suit it" 
   })
 
   expect summary(plan(journey, calls)).contains("whole time steps may cost") == is_lost
+}
+
+// Cuts the globe so finely that each piece is in one cell and one pixel, and looks for a piece
+// that's land in the drawing and sea on the map.
+fn is_any_land_lost(drawing: [Text], land: Land) -> Bool {
+  (lines, marks) = (drawing.size, drawing[0].size)
+  for y in 0..lines * land.grid.height() {
+    for x in 0..marks * land.grid.width {
+      is_drawn = drawing[y / land.grid.height()][x / land.grid.width] == '#'
+      if is_drawn and not land.has(Pixel { row: u16(y / lines), column: u16(x / marks) }) {
+        return true
+      }
+    }
+  }
+
+  false
+}
+
+test "lost land is cautioned just if it may have cost the city its life or a call" (seed: Int) {
+  var rng = random.new(seed), journey = random_world(seed)
+  grid = journey.land.grid
+  (lines, marks) =
+    each((rng.between(1, 12), rng.between(1, 12)), (grid.height(), 2), (1, 2 * grid.width))
+  wetness = 0.4 * rng.float()
+  drawing: List<Text> = List.filled_by(lines, _ => {
+    List.filled_by(marks, _ => if rng.chance(wetness) { "." } else { "#" }).join("")
+  })
+
+  journey.land = Land.from_drawing(grid, drawing.join("\n"))
+  journey.start = none
+  journey.speed *= each(0.0, 1.0)
+  text = summary(plan(journey, each([], random_calls(seed, journey))))
+  is_costly = [
+    "All routes end",
+    "at sea",
+    "no route gets there",
+    "all routes end",
+    "doesn't fit",
+  ].any(words => text.contains(words))
+  expect text.contains("Caution: drawn land")
+    == (is_costly and is_any_land_lost(drawing, journey.land))
 }
 
 test "any name reads back whole from the route's last column" (name: Text) {
