@@ -21,7 +21,7 @@
 15. Each row that's saved with `--every` is exactly the row that I'd get for that step without it.
 16. Asking for fewer rows never changes the verdict, the route that's chosen or the picture.
 17. A faster search never changes the verdict, the route, the calls or the gold.
-18. If whole time steps may have cost me a call, I'm told.
+18. If whole time steps may have cost me a call, or lost drawn land may have cost me a call or my city, I'm told.
 
 ## Other rules
 - Dawn counts as twilight unless `--side dusk` is given, which keeps the city where the sun isn't rising.

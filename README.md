@@ -81,6 +81,7 @@ There's also a quicker check. Raise `--speed` until, less the share in its cauti
 - *Halfway through a move, the route is outside the band* by more than 1°, with either verdict. The figure is the worst one, to the nearest degree. Staying put counts as a move, and `--side` plays no part. Only the halfway points of the route that's shown are looked at, so it can stray at other moments with no caution.
 - *The band is narrower than a pixel,* which is 360° divided by the width, and all routes end. Such a band can fall between the pixels' centers, so "no land is in the chosen twilight" may be said when some is.
 - *Whole time steps may cost the city a call,* whenever one is missed for the second or third reason. A rest is rounded up to whole steps, and a call's dates can fall between two.
+- *Drawn land that shares a pixel with sea counts as sea,* so even a causeway that's wider than a pixel can vanish. This is said if any pixel on the map overlaps both, and either all routes end or a call is missed for a reason other than the second or third.
 - *Whole pixels may cost the city speed,* as above. A call that's missed for one of the last three reasons brings this too, even if the city survives.
 
 On four cores the default takes about a second. `--width 4320` takes about a minute, and a year of 24-hour days at 900 km/h about 20 seconds. A very fast city or sun needs many steps, and takes longer in proportion. A long `--step` is slow on a fine map: `--step 10` takes 2 seconds at width 720, and 30 at 1440. Each call can add about as long as a run with none, or twice that if it's missed, so ten take 3 to 10 seconds on the default planet. A call that's never in twilight for long enough is tried at every step of its dates, even after all routes end, which takes about 12 seconds for a million steps.

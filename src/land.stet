@@ -8,7 +8,8 @@ import ./waters { Waters }
 pub type Land {
   pub readonly grid: Grid,
   is_dry: List<Bool>,
-  waters: List<Waters>,  // for each column
+  waters: List<Waters>,                    // for each column
+  pub readonly is_any_lost: Bool = false,  // Some drawn land shares a pixel with drawn sea.
 }
   claim @is_dry.size == @grid.width * @grid.height() and @waters.size == @grid.width
 
@@ -63,7 +64,8 @@ fn parse_drawing(drawing: Str) -> List<List<Bool>> {
   rows
 }
 
-// The cells that overlap a pixel, when a line of cells is stretched over a line of pixels.
+// The cells that overlap a pixel, when a line of cells is stretched over a line of pixels. With the
+// two swapped, it gives the pixels that overlap a cell.
 fn cells_under<T>(cells: [T], pixel: Int, pixel_count: Int) -> [T] {
   require 0 <= pixel < pixel_count
 
@@ -74,10 +76,26 @@ fn cells_under<T>(cells: [T], pixel: Int, pixel_count: Int) -> [T] {
 // isn't lost on a coarse map.
 pub fn Land.from_drawing(grid: Grid, drawing: Str) -> Land {
   rows = parse_drawing(drawing)
-  Land.select(grid, pixel => {
+  var land = Land.select(grid, pixel => {
     cells_under(rows, pixel.row, grid.height())
       .all(row => not cells_under(row, pixel.column, grid.width).has(false))
   })
+
+  land.is_any_lost = land.has_sea_over_land_of(rows)
+  land
+}
+
+fn Land.has_sea_over_land_of(self, drawing: [List<Bool>]) -> Bool {
+  for row in 0..@grid.height() {
+    pixels = @is_dry[row * @grid.width..(row + 1) * @grid.width]
+    for line in cells_under(drawing, row, @grid.height()) {
+      for cell, is_land in line {
+        if is_land and cells_under(pixels, cell, line.size).has(false) { return true }
+      }
+    }
+  }
+
+  false
 }
 
 pub type Percent = F64 where 0.0 <= it <= 100.0, "must be from 0 to 100"

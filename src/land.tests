@@ -40,6 +40,8 @@ test "a planet can be all land or all sea" {
   expect not Land.invent(Grid(36), 1, 100.0).is_dry.has(true)
 }
 
+test "invented seas lose no drawn land" { expect not Land.invent(Grid(36), 1, 40.0).is_any_lost }
+
 test "the seed decides the seas" {
   expect Land.invent(Grid(36), 1, 40.0).drawn() == Land.invent(Grid(36), 1, 40.0).drawn()
   expect Land.invent(Grid(36), 1, 40.0).drawn() != Land.invent(Grid(36), 2, 40.0).drawn()

@@ -143,6 +143,12 @@ const step_caution = "Caution: whole time steps may cost the city a call. Try a 
 // With shorter steps, the city might have made the call.
 fn is_for_want_of_steps(fate: Fate) -> Bool { fate is :missed(:no_step | :no_twilight) }
 
+const lost_land_caution =
+  "Caution: drawn land that shares a pixel with sea counts as sea. Try a larger --width."
+
+// With more land, the city might have made the call.
+fn is_for_want_of_land(fate: Fate) -> Bool { fate is :missed(_) and not is_for_want_of_steps(fate) }
+
 // A faster city might have made the call.
 fn is_for_want_of_speed(fate: Fate) -> Bool {
   fate is :missed(:out_of_reach | :fatal(_) | :crowded_out)
@@ -176,6 +182,15 @@ pub fn cautions(outcome: Outcome) -> List<Text> {
     if fate is :missed(:no_step | :no_twilight) { result.has(step_caution) }
   }
 
+  // So is lost land, if all routes end or a call is missed for any other reason.
+  spec has_other_miss = any fate in outcome.fates {
+    fate is :missed(reason) and reason is not :no_step | :no_twilight
+  }
+
+  claim if outcome.journey.land.is_any_lost and (has_ended or has_other_miss) {
+    result.has(lost_land_caution)
+  }
+
   journey = outcome.journey
   var lines = List<Text>()
   sun_degrees = (journey.planet.top_sun_rate() * journey.time(1)).to_degrees()
@@ -189,6 +204,8 @@ pub fn cautions(outcome: Outcome) -> List<Text> {
   }
 
   if outcome.fates.any(is_for_want_of_steps) { lines.push(step_caution) }
+  may_need_land = outcome.fatal_step() is not none or outcome.fates.any(is_for_want_of_land)
+  if journey.land.is_any_lost and may_need_land { lines.push(lost_land_caution) }
   if pixel_caution(outcome) is some(line) { lines.push(line) }
   lines
 }
