@@ -1,6 +1,6 @@
 import random
-import ./grid { Pixel }
-import ./worlds { upright_world }
+import ./grid { Grid, Pixel }
+import ./worlds { lake_country, place_by_an_edge, upright_world }
 
 // Each step is a day.
 fn sixty_days() -> Journey { Journey { ..upright_world("#", 1.0), steps: 60 } }
@@ -72,4 +72,11 @@ test "days become steps as in exact arithmetic, even at a tie" (seed: Int) {
   expect call.rest == days.ceil_div(step)
   expect (call.earliest, call.latest) == (days.ceil_div(step), days / step)
   expect parse(journey, "A, 0, 0")[0].latest == steps
+}
+
+test "a call goes to the pixel that exact arithmetic gives, even on an edge" (seed: Int) {
+  var rng = random.new(seed)
+  land = lake_country(edit rng, Grid(each(4, 14, 50, 64, 72)), 0.6)
+  (north, east, pixel) = place_by_an_edge(edit rng, land)
+  expect parse(Journey { ..sixty_days(), land }, "Port, {north}, {east}")[0].pixel == pixel
 }

@@ -1,5 +1,6 @@
 import random
 import ./grid { Pixel, direction }
+import ./worlds { place_by_an_edge }
 
 // The sun moves 3° a day, and a pixel is 556 km.
 fn upright() -> Options {
@@ -68,6 +69,20 @@ test "the start has to be a place where the city can stand" {
   expect Options { ..at_dusk, side: :dawn }.journey("#") fails Refusal.start_at_dusk
   expect Options { ..at_dusk, start: (0.0, 0.0) }.journey("#") fails Refusal.start_in_day
   expect Options { ..at_dusk, start: (0.0, 180.0) }.journey("#") fails Refusal.start_in_night
+}
+
+test "the start goes to the pixel that exact arithmetic gives, even on an edge" (seed: Int) {
+  var rng = random.new(seed)
+  var options = Options { ..upright(), seed, sea_percent: 50.0, band: (-90.0, 90.0) }
+  options.width = each(4, 6, 14, 50)
+  land = options.journey(none).land
+  (north, east, pixel) = place_by_an_edge(edit rng, land)
+  options.start = (north, east)
+  if land.has(pixel) {
+    expect options.journey(none).start == pixel
+  } else {
+    expect options.journey(none) fails Refusal.start_at_sea
+  }
 }
 
 test "the sun moves at most 10° in a step, however wide the band is" {

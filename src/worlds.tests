@@ -37,6 +37,28 @@ pub fn lake_country(edit rng: random.Rng, grid: Grid, wetness: F64) -> Land {
   Land.select(grid, pixel => not is_wet[pixel.row * grid.width + pixel.column])
 }
 
+// North and east for a place that's on a pixel's corner or a trillionth of a degree from it, and
+// the pixel that it belongs to.
+pub fn place_by_an_edge(edit rng: random.Rng, land: Land) -> (F64, F64, Pixel) {
+  // These are in trillionths of a degree, from the map's top left corner.
+  (turn, width) = (360_000_000_000_000, land.grid.width)
+  nudges = [-1, 0, 0, 0, 1]
+  down = (turn * rng.between(0, width / 2) / width + nudges[rng.below(5)]).clamp(0, turn / 2)
+  across = (turn * rng.between(0, width) / width + nudges[rng.below(5)]).clamp(0, turn)
+
+  var there = List<Pixel>()
+  for row in reverse 0..width / 2 {
+    for column in reverse -1..width + 1 {
+      if 0 <= down * width - row * turn <= turn and 0 <= across * width - column * turn <= turn {
+        there.push(Pixel { row: u16(row), column: u16(column.floor_mod(width)) })
+      }
+    }
+  }
+
+  pixel = there.first_where(choice => land.has(choice)) else there[0]
+  (F64(turn / 4 - down) / 1e12, F64(across - turn / 2) / 1e12, pixel)
+}
+
 // A small, coarse world with scattered lakes, and moves from none at all to half of the way around.
 pub fn random_world(seed: Int) -> Journey {
   var rng = random.new(seed)
