@@ -22,6 +22,7 @@
 16. Asking for fewer rows never changes the verdict, the route that's chosen or the picture.
 17. A faster search never changes the verdict, the route, the calls or the gold.
 18. If whole time steps may have cost me a call, or lost drawn land may have cost me a call or my city, I'm told.
+19. A place on the edge of a pixel of land is never said to be at sea.
 
 ## Other rules
 - Dawn counts as twilight unless `--side dusk` is given, which keeps the city where the sun isn't rising.
@@ -30,6 +31,7 @@
 - A pixel with any drawn sea in it is sea. With invented seas, a pixel is land if its center is. A move can't touch even the corner of a pixel of sea.
 - A move between opposite points of the globe goes by the north pole, both for water and for its halfway point.
 - `--start` goes to the center of its pixel, and is refused if the city can't stand there on day 0.
+- A place is on a pixel's edge if it ties with it as typed, to about 16 digits. If every pixel there is sea, a call's mark goes to the southern, and then the eastern.
 - Time steps are equal, and divide the duration. Without `--step`, the sun moves at most half of the band or 10° in one, whichever is less, and the city at most 12 pixels' height. Above width 720, that 12 is multiplied by √(width / 720).
 - Of the routes that last longest and make the calls on their dates, the one shown favors short moves and the middle of the band, and ends at dusk and near the equator if it can. It needn't be the shortest.
 - A small figure gets enough decimal places for two digits. A speed that would round to more than the city's top speed is given as that top speed.

@@ -23,6 +23,8 @@ Here is a planet with drawn seas, and then a city that needs dusk, has a set sta
 
 To draw seas, write lines of equal length, with `#` for land and `.` or `~` for sea. The drawing is stretched from pole to pole, and from 180°W to 180°E. Without one, `--seed` and `--sea-percent` invent the seas.
 
+`--start` and each call go to the center of their pixel. One that's exactly on an edge or a corner goes to a pixel there that's land, if any is, and of those to the southern and then the eastern. That holds across the map's edge too. A pole counts as inside the first or last row.
+
 ## Calling at places
 `--calls` takes a file of places for the city to call at, in order. This is examples/story.txt:
 

@@ -59,7 +59,7 @@ fn parse_call(journey: Journey, line: Str) -> Call {
   if terms.get(:by) is some(by) and from > by { fail Mistake.from_after_by }
   Call {
     name: fields[0],
-    pixel: journey.land.grid.pixel_at(north.to_radians(), east.to_radians()),
+    pixel: journey.land.pixel_at(north, east),
     earliest: steps_to_cover(journey, from),
     latest: last_step_by(journey, terms.get(:by) else journey.duration),
     rest: steps_to_cover(journey, terms.get(:rest) else 0.0),

@@ -6,6 +6,13 @@ import ./worlds { lake_country }
 
 fn at(row: u16, column: u16) -> Pixel { Pixel { row, column } }
 
+// In radians, which may be a little past a pole or the map's edge.
+fn pixel_at(grid: Grid, latitude: F64, longitude: F64) -> Pixel {
+  row = ((pi / 2.0 - latitude) / grid.pixel_angle()).to_int_clamped(0, grid.height() - 1)
+  column = ((longitude + pi).floor_mod(tau) / grid.pixel_angle()).to_int_clamped(0, grid.width - 1)
+  at(u16(row), u16(column))
+}
+
 // Adds points up to `to`, close enough together to skip no pixel, even a thin one by a pole.
 fn walk(edit points: List<Direction>, from: Direction, to: Direction) {
   turn = (longitude_of(to) - longitude_of(from)).abs()
@@ -31,7 +38,7 @@ fn pixels_on_the_way(grid: Grid, from: Pixel, to: Pixel, slack: F64) -> Set<Pixe
   for point in points {
     for north in [-slack, slack] {
       for east in [-slack, slack] {
-        pixels.add(grid.pixel_at(latitude_of(point) + north, longitude_of(point) + east))
+        pixels.add(pixel_at(grid, latitude_of(point) + north, longitude_of(point) + east))
       }
     }
   }
@@ -146,7 +153,7 @@ fn is_dry_by_latitudes(land: Land, from: Pixel, to: Pixel) -> Bool {
     north = if was_rising and not is_rising { a.hypot(b).atan() } else { max(entry, exit) }
     south = if is_rising and not was_rising { -a.hypot(b).atan() } else { min(entry, exit) }
     column = u16((to.column + east.sign() * crossed).floor_mod(grid.width))
-    for row in grid.pixel_at(north + 1e-9, 0.0).row..=grid.pixel_at(south - 1e-9, 0.0).row {
+    for row in pixel_at(grid, north + 1e-9, 0.0).row..=pixel_at(grid, south - 1e-9, 0.0).row {
       if not land.has(at(row, column)) { return false }
     }
 

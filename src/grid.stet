@@ -118,14 +118,63 @@ pub fn Grid.center(self, pixel: Pixel) -> Direction {
   vec3(latitude.cos * longitude.cos, latitude.cos * longitude.sin, latitude.sin)
 }
 
-// The south pole belongs to the last row.
-fn Grid.row_at(self, latitude: F64) -> u16 {
-  u16(((pi / 2.0 - latitude) / @pixel_angle()).floor().to_int_clamped(0, @height() - 1))
+// The edge that's this many half pixels north of the equator or east of 0°E, in degrees. It's
+// rounded only once, so it's the very float that the writer gets by typing it.
+fn Grid.edge_degrees(self, half_pixels: Int) -> F64 { F64(180 * half_pixels) / F64(@width) }
+
+// These two take degrees, and include the edges. Both 180°E and 180°W are in two columns.
+fn Grid.row_has(self, row: u16, north: F64) -> Bool {
+  top = @height() - 2 * Int(row)
+  @edge_degrees(top - 2) <= north <= @edge_degrees(top)
 }
 
-pub fn Grid.pixel_at(self, latitude: F64, longitude: F64) -> Pixel {
-  column = ((longitude + pi).floor_mod(tau) / @pixel_angle()).to_int_clamped(0, @width - 1)
-  Pixel { row: @row_at(latitude), column: u16(column) }
+fn Grid.column_has(self, column: u16, east: F64) -> Bool {
+  if east.abs() == 180.0 { return column == 0 or column == @width - 1 }
+  left = 2 * Int(column) - @width
+  @edge_degrees(left) <= east <= @edge_degrees(left + 2)
+}
+
+pub spec fn Grid.is_at(self, pixel: Pixel, north: F64, east: F64) -> Bool {
+  @has(pixel) and @row_has(pixel.row, north) and @column_has(pixel.column, east)
+}
+
+// The pixels that a place is in or on the edge of, from degrees as they were typed. The southern
+// come first, and then the eastern.
+pub fn Grid.pixels_at(self, north: F64, east: F64) -> List<Pixel> {
+  claim every pixel: Pixel { result.has(pixel) == @is_at(pixel, north, east) }
+
+  var pixels = List<Pixel>()
+  for row in reverse 0..@height() {
+    invariant every pixel: Pixel {
+      pixels.has(pixel) == (pixel.row >= row and @is_at(pixel, north, east))
+    }
+
+    if @row_has(u16(row), north) { pixels.append(@pixels_in_row(u16(row), east)) }
+  }
+
+  pixels
+}
+
+fn Grid.pixels_in_row(self, row: u16, east: F64) -> List<Pixel> {
+  claim every pixel: Pixel {
+    result.has(pixel)
+      == (pixel.row == row and pixel.column < @width and @column_has(pixel.column, east))
+  }
+
+  var pixels = List<Pixel>()
+  for column in reverse 0..@width {
+    invariant every pixel: Pixel {
+      pixels.has(pixel)
+        == (pixel.row == row
+          and column <= pixel.column < @width
+          and @column_has(pixel.column, east))
+    }
+
+    if @column_has(u16(column), east) { pixels.push(Pixel { row, column: u16(column) }) }
+  }
+
+  if east.abs() == 180.0 { pixels.reverse() }  // The first column is east of the last.
+  pixels
 }
 
 // How many columns east the shorter way around goes. It's negative if that way is west.

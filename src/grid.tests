@@ -8,15 +8,25 @@ test "a pixel's center lies in that pixel" {
   grid = Grid(each(4, 10, 36))
   for pixel in every_pixel(grid) {
     center = grid.center(pixel)
-    expect grid.pixel_at(latitude_of(center), longitude_of(center)) == pixel
+    expect grid.pixels_at(latitude_of(center).to_degrees(), longitude_of(center).to_degrees())
+      == [pixel]
   }
 }
 
 test "the poles and both sides of the edge are on the map" {
   grid = Grid(36)
-  expect grid.pixel_at(pi / 2.0, -pi) == Pixel { row: 0, column: 0 }
-  expect grid.pixel_at(-pi / 2.0, pi) == Pixel { row: 17, column: 0 }
-  expect grid.pixel_at(0.01, pi - 0.01) == Pixel { row: 8, column: 35 }
+  expect grid.pixels_at(90.0, -180.0) == [Pixel { row: 0, column: 0 }, Pixel { row: 0, column: 35 }]
+  expect grid.pixels_at(-90.0, 180.0)
+    == [Pixel { row: 17, column: 0 }, Pixel { row: 17, column: 35 }]
+  expect grid.pixels_at(0.5, 179.5) == [Pixel { row: 8, column: 35 }]
+}
+
+test "a corner that's typed in hundredths of a degree is in four pixels" {
+  (grid, hundredths) = (Grid(36_000), 179 * each(-50..=50))
+  degrees = "{hundredths}e-2".to_float() else panic("it's a number")
+  pixels = grid.pixels_at(degrees, degrees)
+  expect pixels.size == 4
+  expect pixels[0] == Pixel { row: u16(9000 - hundredths), column: u16(18_000 + hundredths) }
 }
 
 test "distances agree with the angle between two vectors" {

@@ -29,6 +29,19 @@ pub fn Land.has(self, pixel: Pixel) -> Bool {
   @grid.has(pixel) and @is_dry[pixel.row * @grid.width + pixel.column]
 }
 
+// The pixel for a place that the writer typed, in degrees.
+pub fn Land.pixel_at(self, north: F64, east: F64) -> Pixel {
+  claim @grid.is_at(result, north, east)
+
+  // A place on the edge of a pixel of land is never at sea.
+  claim every pixel: Pixel {
+    if @has(pixel) and @grid.is_at(pixel, north, east) { @has(result) }
+  }
+
+  pixels = @grid.pixels_at(north, east)
+  pixels.first_where(pixel => @has(pixel)) else pixels[0]
+}
+
 // A negative number of columns goes west.
 pub fn Land.waters_east_of(self, pixel: Pixel, columns: Int) -> read Waters {
   (at, width) = (pixel.column + columns, @grid.width)

@@ -134,17 +134,20 @@ pub fn Options.journey(self, drawing: Str?) -> Journey {
   if not planet.can_follow_sun(duration) { fail Refusal.too_many_turns }
 
   grid = Grid(@width)
+  land = match drawing {
+    some(text) => Land.from_drawing(grid, text)
+    none => Land.invent(grid, @seed, @sea_percent)
+  }
+
+  start = @start.map(((north, east)) => land.pixel_at(north, east))
   journey = Journey {
     planet,
     radius: @radius,
-    land: match drawing {
-      some(text) => Land.from_drawing(grid, text)
-      none => Land.invent(grid, @seed, @sea_percent)
-    },
+    land,
     band: Band(@band.0, @band.1),
     side: @side,
     speed: @speed,
-    start: @start.map(((north, east)) => grid.pixel_at(north.to_radians(), east.to_radians())),
+    start,
     duration,
     steps: @step_count(grid, duration),
   }
