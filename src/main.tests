@@ -587,6 +587,25 @@ test "a start at a corner of four pixels of land goes to the southeastern" with 
   })
 }
 
+test "a planet with a very long day still has a dawn" with scenarios {
+  upright = "--sea-percent 0 --tilt 0 --eccentricity 0"
+  with_tool(() => {
+    expect run_command(
+      "{on_the_ring} --day 1e19 --step 30 --speed 0 --side dawn --start 2 -97"
+    ).stdout == """
+      The city survives to day 360 (year 2, northern spring).
+      One route goes 0 km from 2.5°N 97.5°W to 2.5°N 97.5°W, at up to 0 km/h.
+      In each step of 720 hours, the city can go 0 km. A pixel is 556 km tall.
+      Saved maps.svg and route.csv in twilight-maps.
+
+      """
+    expect run_command("{upright} --day 1e19 --side dawn --speed 5").stdout
+      .starts_with("The city survives")
+    run = run_command("{upright} --day 1e30 --side dusk --start 0 -95")
+    expect run.exit_code == 2 and run.stderr.contains("the sun is rising")
+  })
+}
+
 test "a bad list of calls is explained, and nothing is written" with scenarios {
   (file, message) = each(
     ("backward", "--calls: line 3: from is after by"),
