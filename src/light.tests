@@ -1,4 +1,5 @@
-import ./grid { direction, longitude_of }
+import ./grid { Grid, direction, longitude_of }
+import ./region
 
 const upright = Planet { tilt: 0.0, day: 1.0, year: 360.0, eccentricity: 0.0, perihelion: 0.0 }
 
@@ -37,4 +38,29 @@ test "dawn and dusk are told apart on a very long oval" {
   noon = longitude_of(sky.sun).to_degrees()
   expect sky.is_on_side(place(0.0, noon + 90.0), :dusk)
   expect sky.is_on_side(place(0.0, noon - 90.0), :dawn)
+}
+
+test "upright or upside down on a round orbit, it's dawn just west of noon, for any day" {
+  grid = Grid(12)
+  places = region.Region.select(grid, _ => true).pixels().map(pixel => grid.center(pixel))
+  (tilt, year) = (each(0.0, 180.0), each(1e-100, 0.3, 360.0, 1e100))
+  for power in -100..100 {
+    for figure in [1.1, 2.0, 5.0] {
+      planet = Planet {
+        tilt,
+        day: figure * 10.0.powi(power),
+        year,
+        eccentricity: 0.0,
+        perihelion: 270.0,
+      }
+
+      for share in [0.0, 0.3, 0.7] {
+        sky = Sky(planet, share * min(planet.day, year))
+        for place in places {
+          is_west = sky.sun.cross(place).z < 0.0
+          expect sky.is_on_side(place, :dawn) == is_west and sky.is_on_side(place, :dusk) != is_west
+        }
+      }
+    }
+  }
 }
