@@ -70,10 +70,19 @@ pub fn Planet.northern_season(self, time: F64) -> Season {
   if angle < 1.5 * pi { :autumn } else { :winter }
 }
 
-// The spin against the stars, in radians for each Earth day. The orbit undoes one turn a year, or
-// adds one if the planet is tipped over past 90°.
-fn Planet.spin_rate(self) -> F64 {
-  if @tilt <= 90.0 { tau / @day + tau / @year } else { tau / @day - tau / @year }
+// The spin that would keep one face to the sun, in radians for each Earth day. It's one turn a
+// year, which is backward if the planet is tipped over past 90°.
+fn Planet.locked_rate(self) -> F64 {
+  if @tilt <= 90.0 { tau / @year } else { -tau / @year }
+}
+
+// The spin against the stars, in the same units.
+fn Planet.spin_rate(self) -> F64 { tau / @day + @locked_rate() }
+
+// A day of about 1e16 years or more is rounded right out of that sum. It's too slow to move the
+// sun, but it can still be all that tells dawn from dusk.
+fn Planet.lost_spin_rate(self) -> F64 {
+  if @spin_rate() == @locked_rate() { tau / @day } else { 0.0 }
 }
 
 // After more turns than this, a float's rounding would move the sun by a pixel of the finest map.
@@ -97,9 +106,12 @@ pub fn Planet.sun(self, time: F64) -> Direction {
 pub fn Planet.sun_drift(self, time: F64) -> Direction {
   (orbit, rate) = (@orbit_angle(time), @orbit_rate(time))
   tilt = @tilt.to_radians()
-  x = orbit.sin() * (@spin_rate() * tilt.cos() - rate)
-  y = orbit.cos() * (rate * tilt.cos() - @spin_rate())
-  @seen_from_ground(time, x, y, orbit.cos() * rate * tilt.sin())
+  x = orbit.sin() * (@spin_rate() * tilt.cos() - rate + @lost_spin_rate() * tilt.cos())
+  y = orbit.cos() * (rate * tilt.cos() - @spin_rate() - @lost_spin_rate())
+
+  // In floats, the sine of 180° isn't quite 0, and would outweigh a very long day.
+  z = if @tilt == 180.0 { 0.0 } else { orbit.cos() * rate * tilt.sin() }
+  @seen_from_ground(time, x, y, z)
 }
 
 // The sun never crosses the sky faster than this, in radians for each Earth day. Its motion is the
