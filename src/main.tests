@@ -79,6 +79,7 @@ test "bad input is explained, and nothing is written" with scenarios {
     ("--speed nan", "--speed"),
     ("--width 71", "must be even"),
     ("--seas belt --width 72 --start 40 95", "--start is at sea"),
+    ("--sea-percent 0 --start 0 -90", "goes by the center of the start's pixel"),
   )
   with_tool(() => {
     run = run_command(arguments)
