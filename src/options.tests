@@ -132,6 +132,12 @@ test "whatever a refused start is told about the sun is true" (seed: Int) {
   }
 }
 
+test "each refusal that speaks of the sun says that it goes by the pixel's center" {
+  message = each(Refusal.all).message
+  expect message.contains("goes by the center of the start's pixel")
+    == (message.starts_with("--start") and message.contains("sun"))
+}
+
 // In degrees, at 2.5°N.
 fn sun_height(options: Options, east: F64, time: F64) -> F64 {
   light.Sky(options.planet(), time).sun_height(direction(2.5.to_radians(), east.to_radians()))
