@@ -59,10 +59,10 @@ pub table Refusal | message: Str {
   too_many_turns  | "the planet turns too many times to work out where its sun is"
   too_many_steps  | "that takes over 4 billion time steps; use a shorter --duration or a longer --step"
   start_at_sea    | "--start is at sea"
-  start_in_day    | "--start is in daylight on day 0, when it's noon at 0°E, with the sun on the horizon at 90°E and 90°W"
-  start_in_night  | "--start is in the night on day 0, when it's noon at 0°E, with the sun on the horizon at 90°E and 90°W"
-  start_at_dawn   | "--start isn't at dusk on day 0, since the sun is rising there"
-  start_at_dusk   | "--start isn't at dawn on day 0, since the sun isn't rising there"
+  start_in_day    | "--start is in daylight on day 0, when it's noon at 0°E, with the sun on the horizon at 90°E and 90°W; this goes by the center of the start's pixel"
+  start_in_night  | "--start is in the night on day 0, when it's noon at 0°E, with the sun on the horizon at 90°E and 90°W; this goes by the center of the start's pixel"
+  start_at_dawn   | "--start isn't at dusk on day 0, since the sun is rising there; this goes by the center of the start's pixel"
+  start_at_dusk   | "--start isn't at dawn on day 0, since the sun isn't rising there; this goes by the center of the start's pixel"
 }
 
 fn Options.planet(self) -> Planet {
