@@ -290,7 +290,7 @@ test "a band that's just one pixel wide as typed isn't called narrower" with sce
   })
 }
 
-test "all four cautions come in order" with scenarios {
+test "the four cautions that need no calls or lost land come in order" with scenarios {
   with_tool(() => {
     expect run_command("{by_the_strait} --speed 500 --step 2.1 --width 180 --band -1.5 0").stdout
       == """

@@ -134,23 +134,40 @@ def check_layout(page, rows):
         assert right <= float(page.get("width")) and bottom <= float(page.get("height"))
 
 
+def box(element):
+    """A name's plate, or a line of lettering, as its left, top, right and bottom."""
+    x, y = float(element.get("x")), float(element.get("y"))
+    if element.get("textLength"):
+        return x, y - 11, x + float(element.get("textLength")), y + 3
+    return x, y, x + float(element.get("width")), y + float(element.get("height"))
+
+
 def check_heading(page, summary):
-    """From the top down come the cautions, the verdict, the question, the legend and the maps."""
+    """From the top down come the cautions, the verdict, the question, the calls, the legend and the maps."""
     cautions = [line for line in summary if line.startswith("Caution")]
-    texts = sorted(page.findall("{*}text"), key=lambda text: float(text.get("y")))[: -len(LEGEND)]
-    assert [text.text for text in texts[:-1]] == cautions + summary[:1], [text.text for text in texts]
+    calls = [line for line in summary if line.startswith(("Calls at", "Misses"))]
+    texts = sorted(page.findall("{*}text"), key=lambda text: float(text.get("y")))
+    texts = texts[: [text.text for text in texts].index(LEGEND[0])]
+    lines = [text.text for text in texts]
+    question = len(cautions) + 1
+    assert lines[:question] == cautions + summary[:1] and lines[question + 1 :] == calls, lines
+    assert lines[question].startswith("Tilt"), lines
 
     sizes = dict(re.findall(r"\.(\w+) \{ font-size: (\d+)px", page.findtext("{*}style")))
     bottom = 0
-    for text in texts:
+    for text in texts[: question + 1]:
         x, y, size = map(float, [text.get("x"), text.get("y"), text.get("font-size") or sizes[text.get("class")]])
         assert size >= 14 and y - size >= bottom, text.text
         if text.text in cautions:
             assert 0 <= x <= float(page.get("width")) - size * len(text.text), text.text
         bottom = y + size / 4
 
+    for call in texts[question + 1 :]:
+        assert box(call)[1] >= bottom, call.text
+        bottom = box(call)[3]
+
     for key, label in zip(page, page[1:]):
-        if key.get("stroke"):
+        if key.tag.endswith("rect") and key.get("stroke"):
             top, height = float(key.get("y")), float(key.get("height"))
             assert bottom <= top < float(label.get("y")) < top + height <= position(page.find("{*}g"))[1]
 
@@ -252,20 +269,17 @@ assert any(start[0] * end[0] < 0 for start, end in moves)
 assert any(abs(degrees(start[1] - end[1])) > 180 for start, end in moves)
 
 # The heading makes room for any number of cautions.
-for count, (width, step, speed) in enumerate([(60, 1, 22), (20, 3, 900), (20, 6, 22), (20, 3, 22), (20, 4, 22)]):
-    summary, _ = run(dict(OVAL, width=width, step=step, speed=speed, maps=1))
+with open("fair.txt", "w") as file:
+    file.write("Fair, 85, 1, from 0.1, by 0.2")
+FAIR = dict(calls="fair.txt")
+for count, (width, step, speed, calls) in enumerate(
+    [(60, 1, 22, {}), (20, 3, 900, {}), (20, 6, 22, {}), (20, 6, 22, FAIR), (20, 3, 22, {}), (20, 4, 22, {}), (20, 4, 22, FAIR)]
+):
+    summary, _ = run(dict(OVAL, width=width, step=step, speed=speed, maps=1, **calls))
     assert sum(line.startswith("Caution") for line in summary) == count, summary
     page = ElementTree.parse("maps/maps.svg").getroot()
     check_layout(page, page.findall("{*}g"))
     check_heading(page, summary)
-
-
-def box(element):
-    """A name's plate, or a line of lettering, as its left, top, right and bottom."""
-    x, y = float(element.get("x")), float(element.get("y"))
-    if element.get("textLength"):
-        return x, y - 11, x + float(element.get("textLength")), y + 3
-    return x, y, x + float(element.get("width")), y + float(element.get("height"))
 
 
 def overlaps(a, b):
