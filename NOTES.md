@@ -1,7 +1,7 @@
 # Notes
 
 ## Open questions
-- Should `--every` drop the rows of a call? Its ticket says to drop the rows in between and doesn't mention calls, but rule 12 needs those rows. So each row of a call that's made is kept, from its arrival to the end of its rest, and counts as saved. A long rest can make for many rows.
+- Should the caution about time steps also come with a call that's missed for one of the last three reasons? Rounding a rest up to whole steps can cause those too, which rule 18 would seem to cover. The ticket names only the second and third, and keeps the old answers for the others, so those get no hint to shorten `--step`.
 
 ## Rules that must always hold
 1. At every time step, my city is on land.
@@ -30,7 +30,7 @@
 - A pixel's light is that of its center, with no refraction. Both ends of the band are twilight.
 - A pixel with any drawn sea in it is sea. With invented seas, a pixel is land if its center is. A move can't touch even the corner of a pixel of sea.
 - A move between opposite points of the globe goes by the north pole, both for water and for its halfway point.
-- `--start` goes to the center of its pixel, and is refused if the city can't stand there on day 0.
+- `--start` is refused if the city can't stand at the center of its pixel on day 0. A refusal for its light or side says that it goes by that center. On an edge, only land and sea choose the pixel, and not the light.
 - A place is on a pixel's edge if it ties with it as typed, to about 16 digits. If every pixel there is sea, a call's mark goes to the southern, and then the eastern.
 - Time steps are equal, and divide the duration. Without `--step`, the sun moves at most half of the band or 10° in one, whichever is less, and the city at most 12 pixels' height. Above width 720, that 12 is multiplied by √(width / 720).
 - Of the routes that last longest and make the calls on their dates, the one shown favors short moves and the middle of the band, and ends at dusk and near the equator if it can. It needn't be the shortest.

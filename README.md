@@ -63,7 +63,7 @@ route.csv gains a last column, `call`, with the name from arrival to the end of 
     $ tmp/twilight --every 30 | tail -1
     Saved maps.svg and route.csv (13 of 209 rows) in twilight-maps.
 
-With `--calls`, each call that's made keeps its rows too, from its arrival to the end of its rest.
+With `--calls`, each call that's made keeps its rows too, from its arrival to the end of its rest, and they count as saved.
 
 The verdict, the route and maps.svg are the same as without `--every`, and so is each row that's kept. So `km_per_hour` is the speed of the one move that ends at that step, and not an average since the row above. The city needn't go straight from one row to the next.
 
@@ -86,7 +86,12 @@ There's also a quicker check. Raise `--speed` until, less the share in its cauti
 - *Drawn land that shares a pixel with sea counts as sea,* so even a causeway that's wider than a pixel can vanish. This is said if any pixel on the map overlaps both, and either all routes end or a call is missed for a reason other than the second or third.
 - *Whole pixels may cost the city speed,* as above. A call that's missed for one of the last three reasons brings this too, even if the city survives.
 
-On four cores the default takes about a second. `--width 4320` takes about a minute, and a year of 24-hour days at 900 km/h about 20 seconds. A very fast city or sun needs many steps, and takes longer in proportion. A long `--step` is slow on a fine map: `--step 10` takes 2 seconds at width 720, and 30 at 1440. Each call can add about as long as a run with none, or twice that if it's missed, so ten take 3 to 10 seconds on the default planet. A call that's never in twilight for long enough is tried at every step of its dates, even after all routes end, which takes about 12 seconds for a million steps.
+## How long it takes
+On four cores the default takes under a second. Two continents, a polar island or `--speed 100 --step 7` take about 2 seconds, and a drawing with thousands of lakes about 5. These are still slow:
+- **A fine map.** `--width 2880` takes about 10 seconds, 4320 about 30, and 11520 several minutes. Seas that cut land off make it worse, and so do long moves: at 1440, two continents, thousands of lakes or `--speed 100 --sea-percent 71 --step 7` take 20 to 30 seconds.
+- **Many steps,** which a very fast city or sun needs. The time grows in proportion, and a year of 24-hour days at 900 km/h takes about 12 seconds.
+- **Very long moves, when much open land stays out of reach.** With `--speed 100 --step 7`, a `--start` on one of two continents takes 20 seconds, and one north of a canal around the world takes a minute.
+- **Calls.** Each can add about as long as a run with none, or twice that if it's missed. It can add more with very long moves, since the search goes on from a call as from a `--start`. With examples/story.txt, two continents or `--speed 100 --step 7` take 7 to 9 seconds. A call that's never in twilight for long enough is tried at every step of its dates, even after all routes end, which takes about 12 seconds for a million steps.
 
 ## What's proved and what's tested
 The proofs are about the map's pixels and the run's time steps. A route has one stop at each step, at a pixel's center. It *keeps the rules* if it begins at `--start` when that's given, each stop is on land and in the chosen twilight, and each move is within the city's speed and touches no sea. Nothing is proved about the light between two stops.
@@ -94,6 +99,7 @@ The proofs are about the map's pixels and the run's time steps. A route has one 
 **Proved**
 - The planet, radius, speed, band, side and duration are taken from the options unchanged.
 - The route keeps the rules, even across the map's edge, and no route that keeps them lasts longer.
+- The pixel that's found for a place is one that it's in or on the edge of, and is land if any of those is.
 - The summary begins with the verdict. "The city survives" is said only if the route lasts to the end. "All routes end" names the first step that no route gets to.
 - Calls never shorten the city's life, or change the verdict or the gold.
 - When a call is made, the city arrives within its dates and after the earlier calls have ended. It stays on that pixel to the end of its rest.
@@ -106,27 +112,29 @@ The proofs are about the map's pixels and the run's time steps. A route has one 
 - On each date's maps, each pixel is exactly one of day (sun above the band), twilight (in it) and night (below it), and is shown as land or sea to match its ground.
 - The summary has the caution about whole pixels if a moving city's routes end after day 0. It also has it if a moving city with somewhere to start misses a call for one of the last three reasons.
 - The summary has the caution about halfway points if one is found to be over 1° outside the band. It has the caution about a narrow band if all routes end and the band is found to be narrower than a pixel.
+- The summary has the caution about time steps if a call is missed for the second or third reason. It has the one about drawn land if some is found to be lost, and all routes end or a call is missed for another reason.
 
 **Where the proofs stop**
 
 The proofs trust these parts, which are only tested. A mistake in one could give a wrong route or verdict.
-- **The input:** reading the options and files, which pixels are land, which pixel `--start` or a call is in, and which steps a call's days come to.
+- **The input:** reading the options and files, which pixels are land, where the pixels' edges lie in degrees, that `--start` and each call get the pixel that's found for them, and which steps a call's days come to.
 - **The sun:** the time of each step, and the sun's height at a pixel and whether it's rising.
 - **Moves:** a move's length, how far the city can go in a step, and whether a move touches sea.
 
 These are only tested too:
-- **Choices:** the reason given for a missed call, that a call's date is the earliest, and which other steps `--every` keeps.
-- **Cautions:** finding that a halfway point is outside the band or that a band is narrow, every caution's figure, and all of the caution about the sun.
+- **Choices:** which pixel of land a place on an edge goes to, the reason given for a missed call, that a call's date is the earliest, and which other steps `--every` keeps.
+- **Cautions:** finding that a halfway point is outside the band, that a band is narrow or that drawn land is lost, that a caution is left out when it isn't due, every caution's figure, and all of the caution about the sun.
 - **The output:** turning a step into a date, the figures and names in a row, the route's line, the whole route's maps, and writing the SVG.
 - **The command as a whole:** that it hands each option to the right part, and prints and saves what comes back. So it's only tested that a whole run gives the same answer with and without `--every`.
 
 The proofs are about runs that finish. The program isn't proved never to crash, and the route isn't checked again at run time.
 
 **What the tests check**
-- The sun's position, against Earth's almanac and a separate program, and dawn and dusk against how that position changes.
+- The sun's position, against Earth's almanac and a separate program, and dawn and dusk against how that position changes. With no tilt and a round orbit, that it's dawn west of noon for days of every size.
 - Distances and the speed's limit, against the angle between vectors, including across the edge and over a pole.
 - Water along a move, against walking the arc in small steps on grids up to 60 pixels wide, and that a pixel is sea just if some drawn sea overlaps it.
-- The search as a whole, against trying every move on 400 small planets.
+- The search as a whole, against trying every move on 400 small planets, and 12 larger ones with many lakes.
+- The pixel of a call or a start that's on or just off an edge, against exact arithmetic.
 - Reading the list of calls, and turning its days into steps, against exact arithmetic.
 - Each call's date, or its reason for being missed, against trying every choice of dates on 600 small planets. That the route is the usual one if no call is made.
 - Which days `--every` keeps, against exact arithmetic, and the counts of rows in the last line. That a whole run with it has the same summary, picture and rows as one without.
@@ -134,6 +142,7 @@ The proofs are about runs that finish. The program isn't proved never to crash, 
 - When the caution about the sun is given, against how fast the sun's position changes.
 - Which routes get the caution about halfway points, and its figure, against walking half of each move on small planets. That such a point is half of the move's length from each end, even between opposite points.
 - Which bands are narrower than a pixel, against exact arithmetic.
+- Which runs get the cautions about time steps and drawn land, on small planets with drawings of many sizes.
 - That the picture has the summary's cautions, in the same words and order.
 - That a kill, a failing disk or a second run never leaves a route beside another run's picture.
 - That extreme options don't crash a run.
@@ -141,9 +150,9 @@ The proofs are about runs that finish. The program isn't proved never to crash, 
 
 Three scripts check the saved files against test/model.py, which has its own sun, its own test for water and its own search:
 - test/routes.py checks every stop and move in route.csv, the caution about halfway points, and each pixel of the last flat map, at widths from 240 to 1440. Its journeys include `--side`, `--start` and a tilt over 90°.
-- test/pictures.py reads every row of maps.svg in all three views, at width 120. It checks the color of each pixel against the legend, including the gold, and the route's line, the markers, the captions and the stylesheet. It also checks that the heading has room for up to four cautions. With ten calls, it checks their list, their marks, and that each name is whole and clear of the edges, the markers and the other names.
+- test/pictures.py reads every row of maps.svg in all three views, at width 120. It checks the color of each pixel against the legend, including the gold, and the route's line, the markers, the captions and the stylesheet. It also checks that the heading has room for up to six cautions. With ten calls, it checks their list, their marks, and that each name is whole and clear of the edges, the markers and the other names.
 - test/calls.py tries every choice of dates for drawn lists of calls, at width 120, and checks the summary's lines and route.csv.
 
-test/ten_calls.py checks that ten calls on the default planet take under 30 times as long as none.
+test/ten_calls.py checks that ten calls on the default planet take under 30 times as long as none. test/slow_seas.py checks that continents, islands, canals and lakes, with short moves and long ones, take under 30 times as long as no seas.
 
 test/thinning.py thins routes of over 20,000 steps, and checks the rows against exact fractions.

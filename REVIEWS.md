@@ -1,5 +1,7 @@
 # Reviews
 
+Both bugs below are fixed, and so are gaps 1, 7 and 8. The owner has left the other gaps as they are.
+
 ## 2027-01-08, at c6ba88b
 One bug, in running time. I saw no wrong verdict, route or row, and no panic.
 
