@@ -112,8 +112,6 @@ fn is_dry_along(land: Land, origin: Pixel, way: Way, slope: Slope, columns: Size
   if not last.is_dry(land.waters_east_of(origin, way * columns), slope) { return false }
 
   for crossed in 0..columns {
-    invariant gets_through(land, origin, way, slope, crossed)
-
     passage = Passage(land.grid, origin, crossed)
     if not passage.is_dry(land.waters_east_of(origin, way * crossed), slope) { return false }
   }

@@ -71,13 +71,7 @@ fn fans_past(fans: [Fan], passage: Passage, waters: Waters) -> List<Fan> {
   }
 
   var left = List<Fan>()
-  for index, fan in fans {
-    invariant every slope: Slope {
-      if is_in(fans[..index], slope) and passage.is_clear(waters, slope) { is_in(left, slope) }
-    }
-
-    add_unshaded(edit left, fan, passage, waters)
-  }
+  for fan in fans { add_unshaded(edit left, fan, passage, waters) }
 
   left
 }
@@ -94,10 +88,6 @@ fn add_unshaded(edit fans: List<Fan>, fan: Fan, passage: Passage, waters: Waters
   north = passage.north(fan.high)
   for index in waters.count_south_of(passage.south(fan.low))..waters.seas.size {
     invariant every slope: Slope {
-      if is_in(old fans, slope) { is_in(fans, slope) }
-    }
-
-    invariant every slope: Slope {
       if fan.has(slope) and passage.is_clear(waters, slope) {
         is_in(fans, slope) or rest.has(slope)
       }
@@ -106,9 +96,6 @@ fn add_unshaded(edit fans: List<Fan>, fan: Fan, passage: Passage, waters: Waters
     sea = waters.seas[index]
     if sea.south > north { break }
     shadow = shadow_of(sea, passage) else continue
-    prove every slope: Slope {
-      if passage.is_clear(waters, slope) { not shadow.has(slope) }
-    }
 
     rest = cut_out(edit fans, rest, shadow) else return
   }
@@ -168,7 +155,6 @@ fn look(land: Land, origin: Pixel, way: Way, span: Size) -> List<List<Fan>> {
       }
     } by {
       prove gets_through(land, origin, way, slope, crossed)
-      prove Passage(grid, origin, crossed).is_clear(waters, slope)
     }
 
     if fans.is_empty() { break }

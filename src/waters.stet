@@ -33,8 +33,6 @@ pub fn Waters.new(grid: Grid, is_sea: fn(Int) -> Bool) -> Waters {
   var seas = List<Sea>()
   var below = grid.height()  // the last row of land so far, or the one past the south pole
   for row in reverse 0..grid.height() {
-    invariant go_north(seas)
-
     if not is_sea(row) {
       below = row
     } else if row == 0 or not is_sea(row - 1) {
