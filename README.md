@@ -88,7 +88,7 @@ There's also a quicker check. Raise `--speed` until, less the share in its cauti
 
 ## How long it takes
 On four cores the default takes under a second. Two continents, a polar island or `--speed 100 --step 7` take about 2 seconds, and a drawing with thousands of lakes about 5. These are still slow:
-- **A fine map.** `--width 2880` takes about 10 seconds, 4320 about 30, and 11520 several minutes. Seas that cut land off make it worse, and so do long moves: at 1440, two continents, thousands of lakes or `--speed 100 --sea-percent 71 --step 7` take 20 to 30 seconds.
+- **A fine map.** `--width 2880` takes about 10 seconds, 4320 about 30, and 11520 over 5 minutes. Seas that cut land off make it worse, and so do long moves: at 1440, two continents, thousands of lakes or `--speed 100 --sea-percent 71 --step 7` take 20 to 30 seconds.
 - **Many steps,** which a very fast city or sun needs. The time grows in proportion, and a year of 24-hour days at 900 km/h takes about 12 seconds.
 - **Very long moves, when much open land stays out of reach.** With `--speed 100 --step 7`, a `--start` on one of two continents takes 20 seconds, and one north of a canal around the world takes a minute.
 - **Calls.** Each can add about as long as a run with none, or twice that if it's missed. It can add more with very long moves, since the search goes on from a call as from a `--start`. With examples/story.txt, two continents or `--speed 100 --step 7` take 7 to 9 seconds. A call that's never in twilight for long enough is tried at every step of its dates, even after all routes end, which takes about 12 seconds for a million steps.
