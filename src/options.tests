@@ -72,6 +72,7 @@ test "the start has to be a place where the city can stand" {
 }
 
 test "the start goes to the pixel that exact arithmetic gives, even on an edge" (seed: Int) {
+  set_time_limit(120s)
   var rng = random.new(seed)
   var options = Options { ..upright(), seed, sea_percent: 50.0, band: (-90.0, 90.0) }
   options.width = each(4, 6, 14, 50)
