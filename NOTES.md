@@ -1,8 +1,5 @@
 # Notes
 
-## Open questions
-- Should the caution about time steps also come with a call that's missed for one of the last three reasons? Rounding a rest up to whole steps can cause those too, which rule 18 would seem to cover. The ticket names only the second and third, and keeps the old answers for the others, so those get no hint to shorten `--step`.
-
 ## Rules that must always hold
 1. At every time step, my city is on land.
 2. At every time step, my city is inside the band of twilight that I chose.
@@ -18,11 +15,9 @@
 12. When I'm told of a call, route.csv has the city at that place on those dates, by a route that keeps every rule above.
 13. If I'm told that a call is missed, no route that lasts longest could make it after the earlier calls that were made.
 14. Asking for calls never shortens my city's life.
-15. Each row that's saved with `--every` is exactly the row that I'd get for that step without it.
-16. Asking for fewer rows never changes the verdict, the route that's chosen or the picture.
-17. A faster search never changes the verdict, the route, the calls or the gold.
-18. If whole time steps may have cost me a call, or lost drawn land may have cost me a call or my city, I'm told.
-19. A place on the edge of a pixel of land is never said to be at sea.
+15. `--every` only drops rows from route.csv. It never changes a row that's kept, the verdict, the route that's chosen or the picture.
+16. If a call is missed because no time step is within its dates, or because it isn't in twilight for long enough, I'm told that whole time steps may have cost it. The other reasons bring no caution about time steps, even if shorter ones would make the call. If lost drawn land may have cost me a call or my city, I'm told.
+17. A place on the edge of a pixel of land is never said to be at sea.
 
 ## Other rules
 - Dawn counts as twilight unless `--side dusk` is given, which keeps the city where the sun isn't rising.
