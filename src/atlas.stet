@@ -1,11 +1,12 @@
 // The picture: a row of maps for the whole route, and then a row for each of several dates.
 import markup
+import ./figures { number }
 import ./grid { Pixel }
 import ./journey { Journey }
 import ./light { Light, Sky }
 import ./marks { Drawing, Site }
 import ./region { Region, covers }
-import ./report { number }
+import ./report
 import ./route { Outcome }
 import ./view { Point, View }
 
@@ -122,7 +123,7 @@ fn dated_scene(outcome: Outcome, steps: [Int], index: Int) -> Scene {
   step = steps[index]
   sky = journey.sky(step)
   var scene = Scene {
-    title: "{index + 1}. On {report.date(journey, step)}",
+    title: "{index + 1}. On {figures.date(journey, step)}",
     detail: nowhere_to_stand,
     layers: light_layers(journey, sky),
     legs: [],
@@ -133,9 +134,9 @@ fn dated_scene(outcome: Outcome, steps: [Int], index: Int) -> Scene {
 
   height = number(sky.sun_height(grid.center(city)), 1)
   heading = if sky.is_on_side(grid.center(city), :dusk) { "sinking" } else { "rising" }
-  area = report.measure(journey.surface_area() * outcome.reachable[step].share_of_globe(grid), 0)
+  area = figures.measure(journey.surface_area() * outcome.reachable[step].share_of_globe(grid), 0)
   scene.detail =
-    "The city is at {report.place(grid, city)}, with the sun at {height}° and {heading}."
+    "The city is at {figures.place(grid, city)}, with the sun at {height}° and {heading}."
       + " It could be anywhere in {area.with_commas()} km²."
   scene.layers.push(Layer { paint: :reachable, region: outcome.reachable[step] })
   scene.legs.push(Leg { color: "#ffffff", stops: leg_stops(outcome, steps, index) })
@@ -249,7 +250,7 @@ fn draw_route_key(outcome: Outcome, legs: [Leg], top: F64) -> List<Html> {
     shapes.push("<path class='leg' stroke='{leg.color}' d='M{x} {top + 8.0}H{left + width}'/>\n")
   }
 
-  last_day = report.day(outcome.journey, outcome.route.size - 1)
+  last_day = figures.day(outcome.journey, outcome.route.size - 1)
   shapes.push("""
     <text x='{left + width + 12.0}' y='{top + 13.0}' class='detail'>The route's colors, from day 0 on the left to {last_day} on the right. Each ends at a numbered date.</text>
     """)

@@ -2,7 +2,7 @@
 // set in type of a fixed width, and each line is held to its width whatever font the browser has.
 import markup
 import unicode
-import ./report { number }
+import ./figures { number }
 
 pub const column_width = 7.8
 pub const line_height = 16.0

@@ -2,10 +2,11 @@
 import markup
 import vectors { vec2 }
 import ./calls { Fate }
+import ./figures { number }
 import ./grid { Grid, Pixel }
 import ./labels { Frame, Label }
 import ./lettering { Block, line_height }
-import ./report { number }
+import ./report
 import ./route { Outcome }
 import ./view { Point, View, coordinates }
 

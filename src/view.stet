@@ -1,10 +1,10 @@
 // The three views of the globe, and the SVG path data for a region or a route in each.
 import math { pi, tau }
 import vectors { Vec2, vec2, vec3 }
+import ./figures { number }
 import ./grid { Direction, Grid, Pixel, latitude_of, longitude_of }
 import ./outline { Corner }
 import ./region { Region }
-import ./report { number }
 
 // A polar view has the pole in the middle and the equator at the rim.
 pub table View | width: Int | title: Str {
