@@ -10,6 +10,7 @@ import ./land { DrawingError }
 import ./options { Options, Refusal }
 import ./report
 import ./route { Outcome }
+import ./spreadsheet
 import ./thinning
 
 const default_folder = "twilight-maps"
@@ -31,7 +32,7 @@ fn would_replace(input: cli.File?, folder: Path) -> Bool {
 }
 
 fn save(outcome: Outcome, steps: [Int], maps: MapCount, folder: Path) {
-  (csv, svg) = (report.route_csv(outcome, steps), atlas.draw(outcome, maps))
+  (csv, svg) = (spreadsheet.route_csv(outcome, steps), atlas.draw(outcome, maps))
   io.make_folders(folder)
   _lock = io.lock("{folder}/")
 
@@ -56,7 +57,7 @@ fn main() -> u8 {
     last route.plan returned planned and identical(told, planned)
   }
 
-  claim before report.route_csv(listed, _) {
+  claim before spreadsheet.route_csv(listed, _) {
     last route.plan returned planned and identical(listed, planned)
   }
 

@@ -2,6 +2,7 @@ import random
 import ./grid { Direction, Pixel, direction }
 import ./land { Land }
 import ./route { plan }
+import ./spreadsheet { route_csv }
 import ./thinning { kept_steps }
 import ./worlds { belt, number_after, random_calls, random_world, shrunken_world, upright_world }
 
@@ -264,12 +265,4 @@ test "lost land is cautioned just if it may have cost the city its life or a cal
   ].any(words => text.contains(words))
   expect text.contains("Caution: drawn land")
     == (is_costly and is_any_land_lost(drawing, journey.land))
-}
-
-test "any name reads back whole from the route's last column" (name: Text) {
-  pixel = Pixel { row: 17, column: 54 }
-  call = Call { name, pixel, earliest: 0, latest: 0, rest: 0 }
-  outcome = plan(Journey { ..upright_world("#", 0.0), start: pixel }, [call])
-  rows = csv.rows(route_csv(outcome, kept_steps(outcome, none)), ',')
-  expect rows.map(row => row[6..]) == [["call"], [name], [""]]
 }
