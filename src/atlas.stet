@@ -1,5 +1,6 @@
 // The picture: a row of maps for the whole route, and then a row for each of several dates.
 import markup
+import ./cautions
 import ./figures { number }
 import ./grid { Pixel }
 import ./journey { Journey }
@@ -295,7 +296,7 @@ const style: Html = """
 pub fn draw(outcome: Outcome, maps: MapCount) -> Text {
   journey = outcome.journey
   steps = steps_to_show(outcome.route.size, maps)
-  cautions = report.cautions(outcome)
+  cautions = cautions.lines_for(outcome)
   shift = max(cautions.size - 1, 0) * caution_height  // There's always room for one.
   list = marks.draw_list(outcome, F64(margin), F64(108 + shift), F64(page_width - 2 * margin))
   legend_top = list.bottom + 10.0
