@@ -2,8 +2,7 @@
 import unicode
 import ./calls { Call }
 import ./journey { Journey }
-import ./options { Latitude, Longitude }
-import ./planet { past_rounding }
+import ./typed { Days, Latitude, Longitude, last_step_by, steps_to_cover }
 
 pub table Mistake | message: Str {
   no_place        | "a call needs a name, north and east, with commas between them"
@@ -25,21 +24,10 @@ pub fn CallsError.message(self) -> Text {
 }
 
 type Term = rest | from | by
-type Days = F64 where it >= 0.0
 
 fn parse_term(field: Str) -> (Term, Days)? {
   [word, figure] = unicode.words(field) else return none
   (try Term.from_name(word), try Days.of(try figure.to_float()))
-}
-
-// The fewest whole steps that take this long. Past the journey's end, any number is as good.
-fn steps_to_cover(journey: Journey, days: Days) -> Size {
-  if days == 0.0 { return 0 }
-  (days / past_rounding(journey.time(1))).ceil().to_int_clamped(1, Int(journey.steps) + 1)
-}
-
-fn last_step_by(journey: Journey, day: Days) -> Size {
-  (past_rounding(day) / journey.time(1)).floor().to_int_clamped(0, journey.steps)
 }
 
 fn parse_call(journey: Journey, line: Str) -> Call {

@@ -1,7 +1,7 @@
 // How numbers, dates and places are written, in the summary and in both files.
 import ./grid { Grid, Pixel }
 import ./journey { Journey }
-import ./planet { past_rounding }
+import ./typed { past_rounding }
 
 // With as many of these decimal places as it needs.
 pub fn number(value: F64, places: Int) -> Text {

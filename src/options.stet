@@ -5,10 +5,8 @@ import ./grid { Grid, Width }
 import ./journey { Journey, Speed, StepCount }
 import ./land { Land, Percent }
 import ./light { Band, Height, Side }
-import ./planet { Eccentricity, OrbitAngle, Planet, Positive, Tilt, past_rounding }
-
-pub type Latitude = F64 where -90.0 <= it <= 90.0, "needs a latitude from -90 to 90"
-pub type Longitude = F64 where -180.0 <= it <= 180.0, "needs a longitude from -180 to 180"
+import ./planet { Eccentricity, OrbitAngle, Planet, Positive, Tilt }
+import ./typed { Latitude, Longitude }
 
 // Maps day, twilight and night on an invented planet, and finds a route for a city that has to stay
 // in the twilight. DAYS are Earth days.
@@ -89,9 +87,7 @@ fn Options.suitable_step(self, grid: Grid) -> F64 {
 }
 
 fn Options.step_count(self, grid: Grid, duration: Positive) -> StepCount {
-  longest = @step.map(past_rounding) else @suitable_step(grid)
-  steps = max((duration / longest).ceil(), 1.0)
-  StepCount(steps.to_int(1, u32.max_value()) else fail Refusal.too_many_steps)
+  typed.step_count(duration, @step, @suitable_step(grid)) else fail Refusal.too_many_steps
 }
 
 fn check_start(journey: Journey) {

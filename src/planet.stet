@@ -7,10 +7,6 @@ import ./grid { Direction }
 // A time or a distance. The bounds keep every product and quotient of them finite.
 pub type Positive = F64 where 1e-100 <= it <= 1e100, "must be above 0 (from 1e-100 to 1e100)"
 
-// A float holds a typed time only nearly, so 0.7 goes into 2.1 a little over three times, and into
-// other multiples a little under. This is the most that the writer can have meant by it.
-pub fn past_rounding(time: F64) -> F64 { time * (1.0 + 1e-14) }
-
 pub type Tilt = F64 where 0.0 <= it <= 180.0, "must be from 0 to 180"
 pub type Eccentricity = F64 where 0.0 <= it < 1.0, "must be at least 0 and below 1"
 pub type OrbitAngle = F64 where 0.0 <= it <= 360.0, "must be from 0 to 360"

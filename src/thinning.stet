@@ -1,14 +1,7 @@
 // Chooses the steps of the route that get a row in route.csv.
-import ./journey { Journey }
-import ./planet { Positive, past_rounding }
+import ./planet { Positive }
 import ./route { Outcome }
-
-// Whether this is the first step on or after some multiple of the interval. It counts the multiples
-// that have passed, as there can be far too many to visit.
-fn is_due(journey: Journey, interval: Positive, step: Int) -> Bool {
-  per_step = past_rounding(journey.time(1)) / interval
-  (F64(step) * per_step).floor() > (F64(step - 1) * per_step).floor()
-}
+import ./typed { is_due }
 
 fn is_calling(outcome: Outcome, step: Int) -> Bool {
   any index, fate in outcome.fates {

@@ -1,6 +1,7 @@
 import random
 import ./calls { Call }
 import ./grid { Grid, Pixel }
+import ./journey { Journey }
 import ./land { Land }
 import ./light { Band }
 import ./planet { Planet }
