@@ -58,6 +58,11 @@ pub spec fn misses_are_forced(journey: Journey, size: Int, calls: [Call], fates:
   }
 }
 
+// A call that's made holds the city from its arrival to the end of its rest.
+pub fn Call.stay_from(self, arrival: Int) -> Stay {
+  Stay { pixel: @pixel, first: arrival, last: arrival + @rest }
+}
+
 // Where the calls that are made hold the city.
 pub fn stays(calls: [Call], fates: [Fate]) -> List<Stay> {
   require fates.size <= calls.size
@@ -72,10 +77,7 @@ pub fn stays(calls: [Call], fates: [Fate]) -> List<Stay> {
 
   var held = List<Stay>()
   for index, fate in fates {
-    if fate is :made(arrival) {
-      call = calls[index]
-      held.push(Stay { pixel: call.pixel, first: arrival, last: arrival + call.rest })
-    }
+    if fate is :made(arrival) { held.push(calls[index].stay_from(arrival)) }
   }
 
   held

@@ -82,6 +82,8 @@ pub spec fn Journey.can_be_at(self, step: Int, pixel: Pixel) -> Bool {
 // The city is held on this pixel at each step from `first` to `last`.
 pub data Stay { pixel: Pixel, first: Int, last: Int }
 
+pub fn Stay.includes(self, step: Int) -> Bool { @first <= step <= @last }
+
 pub spec fn permits(stays: [Stay], step: Int, pixel: Pixel) -> Bool {
   every stay in stays {
     if stay.first <= step <= stay.last { pixel == stay.pixel }

@@ -50,7 +50,7 @@ fn call_line(journey: Journey, call: Call, fate: Fate) -> Text {
 
   match fate {
     :made(arrival) if call.rest == 0 => "Calls at {call.name} on {date(journey, arrival)}."
-    :made(arrival) => "Calls at {call.name} on {date(journey, arrival)}, and stays until {day(journey, arrival + call.rest)}."
+    :made(arrival) => "Calls at {call.name} on {date(journey, arrival)}, and stays until {day(journey, call.stay_from(arrival).last)}."
     :missed(reason) => "Misses {call.name}: {explain(journey, reason)}."
   }
 }

@@ -191,7 +191,7 @@ fn narrow(take places: Region, stays: [Stay], step: Int) -> Region {
   }
 
   for stay in stays {
-    if stay.first <= step <= stay.last {
+    if stay.includes(step) {
       places = if places.has(stay.pixel) { Region.of(stay.pixel) } else { Region.empty() }
     }
   }

@@ -8,7 +8,8 @@ fn call_names(outcome: Outcome) -> List<Text> {
   var names: List<Text> = List.filled(outcome.route.size, "")
   for index, call in outcome.calls {
     :made(arrival) = outcome.fates[index] else continue
-    for step in arrival..=arrival + call.rest { names[step] = call.name }
+    stay = call.stay_from(arrival)
+    for step in stay.first..=stay.last { names[step] = call.name }
   }
 
   names

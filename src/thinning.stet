@@ -5,7 +5,7 @@ import ./typed { is_due }
 
 fn is_calling(outcome: Outcome, step: Int) -> Bool {
   any index, fate in outcome.fates {
-    fate is :made(arrival) and arrival <= step <= arrival + outcome.calls[index].rest
+    fate is :made(arrival) and outcome.calls[index].stay_from(arrival).includes(step)
   }
 }
 
