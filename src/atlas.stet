@@ -5,15 +5,13 @@ import ./figures { number }
 import ./grid { Pixel }
 import ./journey { Journey }
 import ./light { Light, Sky }
-import ./marks { Drawing, Site }
+import ./marks { Site }
+import ./page { Drawing, background, margin }
 import ./region { Region, covers }
 import ./report
 import ./route { Outcome }
 import ./view { Point, View }
 
-const margin = 30
-const gap = 20
-const page_width = 2 * margin + 2 * gap + View.all.sum(each => each.width)
 const legend_height = 42.0
 const caution_height = 20
 const key_height = 26.0
@@ -213,7 +211,7 @@ fn add_row(edit rows: Drawing, journey: Journey, scene: Scene) {
   for seen in View.all {
     map = draw_map(journey, scene, seen)
     maps.push("<g transform='translate({left} 32)'>{map.shapes}</g>\n")
-    left += seen.width + gap
+    left += seen.width + page.map_gap
     height = max(height, map.bottom)
   }
 
@@ -278,7 +276,7 @@ fn draw_cautions(cautions: [Text]) -> List<Html> {
   lines
 }
 
-const style: Html = """
+const style: Text = """
   <style>
   text \{ font-family: Georgia, serif; fill: #f4ead2 }
   .verdict \{ font-size: 34px }
@@ -287,9 +285,9 @@ const style: Html = """
   .area \{ fill-rule: evenodd; shape-rendering: crispEdges }
   .graticule \{ fill: none; stroke: #7d84a3; stroke-width: 0.6; opacity: 0.4 }
   .leg, .halo \{ fill: none; stroke-width: 2.2; stroke-linejoin: round; stroke-linecap: round }
-  .halo \{ stroke: #0b0e1c; stroke-width: 4; opacity: 0.7 }
-  .city circle \{ fill: #fff; stroke: #0b0e1c; stroke-width: 1.5 }
-  .city text \{ font: bold 11px sans-serif; fill: #0b0e1c; text-anchor: middle }
+  .halo \{ stroke: {background}; stroke-width: 4; opacity: 0.7 }
+  .city circle \{ fill: #fff; stroke: {background}; stroke-width: 1.5 }
+  .city text \{ font: bold 11px sans-serif; fill: {background}; text-anchor: middle }
   </style>
   """
 
@@ -298,7 +296,7 @@ pub fn draw(outcome: Outcome, maps: MapCount) -> Text {
   steps = steps_to_show(outcome.route.size, maps)
   cautions = cautions.lines_for(outcome)
   shift = max(cautions.size - 1, 0) * caution_height  // There's always room for one.
-  list = marks.draw_list(outcome, F64(margin), F64(108 + shift), F64(page_width - 2 * margin))
+  list = marks.draw_list(outcome, F64(margin), F64(108 + shift), F64(page.width - 2 * margin))
   legend_top = list.bottom + 10.0
   var rows = Drawing { shapes: [], bottom: legend_top + legend_height }
   if overview(outcome, steps) is some(scene) {
@@ -314,21 +312,11 @@ pub fn draw(outcome: Outcome, maps: MapCount) -> Text {
     add_row(edit rows, journey, dated_scene(outcome, steps, index))
   }
 
-  height = rows.bottom
-  radius = view.height / 2
-  calls_style: Html = if outcome.calls.is_empty() { "" } else { marks.style }
-  page: Html = """
-    <svg xmlns='http://www.w3.org/2000/svg' viewBox='0 0 {page_width} {height}' width='{page_width}' height='{height}'>
-    <title>Following the Twilight</title>
-    {style}{calls_style}
-    <clipPath id='flat'><rect width='{View.flat.width}' height='{view.height}'/></clipPath>
-    <clipPath id='polar'><circle cx='{radius}' cy='{radius}' r='{radius}'/></clipPath>
-    <rect width='100%' height='100%' fill='#0b0e1c'/>
+  shapes: Html = """
     <text x='{margin}' y='{62 + shift}' class='verdict'>{report.verdict(outcome)}</text>{draw_cautions(cautions)}
     <text x='{margin}' y='{94 + shift}' class='detail'>{describe(journey)}</text>
     {list.shapes}{draw_legend(legend_top)}
-    {rows.shapes}</svg>
-
+    {rows.shapes}
     """
-  page.xml()
+  page.svg(Drawing { shapes: [shapes], bottom: rows.bottom }, "{style}{marks.style_for(outcome)}")
 }

@@ -6,6 +6,7 @@ import ./figures { number }
 import ./grid { Grid, Pixel }
 import ./labels { Frame, Label }
 import ./lettering { Block, line_height }
+import ./page { Drawing, background }
 import ./report
 import ./route { Outcome }
 import ./view { Point, View, coordinates }
@@ -26,17 +27,22 @@ const indent = 20.0       // for a mark before a line of text
 const padding = 5.0       // on each side of a name
 const name_width = 340.0  // A name has to fit on a polar map.
 
-pub const style: Html = """
+const style: Text = """
   <style>
   .lettering \{ font: 13px Menlo, 'DejaVu Sans Mono', Consolas, monospace }
-  .mark \{ stroke: #0b0e1c; stroke-width: 1.2 }
+  .mark \{ stroke: {background}; stroke-width: 1.2 }
   .leader \{ fill: none; stroke: #f4ead2; stroke-width: 0.8 }
-  .plate \{ fill: #0b0e1c; fill-opacity: 0.75; stroke: #a9afc9; stroke-width: 0.6 }
+  .plate \{ fill: {background}; fill-opacity: 0.75; stroke: #a9afc9; stroke-width: 0.6 }
   .made \{ fill: #5dfca0 }
   .missed \{ fill: #ffffff }
   .lettering.missed \{ font-style: italic }
   </style>
   """
+
+// A picture with no calls has no use for it.
+pub fn style_for(outcome: Outcome) -> Str {
+  if outcome.calls.is_empty() { "" } else { style }
+}
 
 // A diamond for a call that's made, and a cross for one that's missed.
 fn draw_mark(kind: Kind, at: Point, radius: F64) -> Html {
@@ -49,9 +55,6 @@ fn draw_mark(kind: Kind, at: Point, radius: F64) -> Html {
   turn = if kind == :missed { 45 } else { 0 }
   "<path class='mark {kind.name}' transform='translate({coordinates(at)}) rotate({turn})' d='{path}'/>\n"
 }
-
-// Something that's drawn, and how far down the page it reaches.
-pub data Drawing { shapes: List<Html>, bottom: F64 }
 
 // The summary's lines about calls, each after its mark.
 pub fn draw_list(outcome: Outcome, left: F64, top: F64, width: F64) -> Drawing {

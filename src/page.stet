@@ -1,0 +1,32 @@
+// The page that the picture is drawn on, and what its parts share.
+import markup
+import ./view { View }
+
+pub const margin = 30
+pub const map_gap = 20
+pub const width = 2 * margin + 2 * map_gap + View.all.sum(each => each.width)
+
+// Outlines are in this color too, so that a line or a mark stands out on any map.
+pub const background = "#0b0e1c"
+
+// Something that's drawn, and how far down the page it reaches.
+pub data Drawing { shapes: List<Html>, bottom: F64 }
+
+// The whole file. Its stylesheets are plain text, since an Html's can't name a constant such as
+// `background`. So they aren't escaped, and mustn't hold any of the writer's words.
+pub fn svg(picture: Drawing, stylesheets: Str) -> Text {
+  (height, radius) = (picture.bottom, view.height / 2)
+  body: Html = """
+    <clipPath id='flat'><rect width='{View.flat.width}' height='{view.height}'/></clipPath>
+    <clipPath id='polar'><circle cx='{radius}' cy='{radius}' r='{radius}'/></clipPath>
+    <rect width='100%' height='100%' fill='{background}'/>
+    {picture.shapes}
+    """
+  """
+    <svg xmlns='http://www.w3.org/2000/svg' viewBox='0 0 {width} {height}' width='{width}' height='{height}'>
+    <title>Following the Twilight</title>
+    {stylesheets}
+    {body.xml()}</svg>
+
+    """
+}
