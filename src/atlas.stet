@@ -1,33 +1,20 @@
-// The picture: a row of maps for the whole route, and then a row for each of several dates.
+// The picture: a heading, a row of maps for the whole route, and a row for each of several dates.
 import markup
-import ./cautions
 import ./figures { number }
 import ./grid { Pixel }
+import ./heading
 import ./journey { Journey }
 import ./light { Light, Sky }
 import ./marks { Site }
-import ./page { Drawing, background, margin }
+import ./page { Drawing, Paint, background, margin }
 import ./region { Region, covers }
 import ./report
 import ./route { Outcome }
 import ./view { Point, View }
 
-const legend_height = 42.0
-const caution_height = 20
-const key_height = 26.0
 const row_margin = 60.0  // for a row's title, and the gap below it
 
 const nowhere_to_stand = "The city has nowhere to stand."
-
-table Paint     | color: Str | label: Str {
-  day_land      | "#eadfb4"  | "Day"
-  day_sea       | "#8fc3dd"  | "at sea"
-  twilight_land | "#c9605a"  | "Twilight"
-  twilight_sea  | "#5d4a8f"  | "at sea"
-  night_land    | "#3d3f52"  | "Night"
-  night_sea     | "#131f4a"  | "at sea"
-  reachable     | "#ffab3d"  | "Twilight that the city could have reached"
-}
 
 table paint_for(light: Light, is_land: Bool) -> Paint {
   :day      | true  => :day_land
@@ -132,10 +119,10 @@ fn dated_scene(outcome: Outcome, steps: [Int], index: Int) -> Scene {
   city = outcome.route.get(step) else return scene
 
   height = number(sky.sun_height(grid.center(city)), 1)
-  heading = if sky.is_on_side(grid.center(city), :dusk) { "sinking" } else { "rising" }
+  trend = if sky.is_on_side(grid.center(city), :dusk) { "sinking" } else { "rising" }
   area = figures.measure(journey.surface_area() * outcome.reachable[step].share_of_globe(grid), 0)
   scene.detail =
-    "The city is at {figures.place(grid, city)}, with the sun at {height}° and {heading}."
+    "The city is at {figures.place(grid, city)}, with the sun at {height}° and {trend}."
       + " It could be anywhere in {area.with_commas()} km²."
   scene.layers.push(Layer { paint: :reachable, region: outcome.reachable[step] })
   scene.legs.push(Leg { color: "#ffffff", stops: leg_stops(outcome, steps, index) })
@@ -167,6 +154,11 @@ fn overview(outcome: Outcome, steps: [Int]) -> Scene? {
   }
 
   scene
+}
+
+// Those of the legs that have a move, from first to last.
+fn route_colors(scene: Scene) -> List<Text> {
+  scene.legs.filter(leg => leg.stops.size > 1).map(leg => leg.color)
 }
 
 fn draw_map(journey: Journey, scene: Scene, seen: View) -> Drawing {
@@ -206,7 +198,7 @@ fn draw_map(journey: Journey, scene: Scene, seen: View) -> Drawing {
 }
 
 // Adds a row at the bottom of the page. It's taller than its maps if some names didn't fit on them.
-fn add_row(edit rows: Drawing, journey: Journey, scene: Scene) {
+fn add_row(edit picture: Drawing, journey: Journey, scene: Scene) {
   var maps = List<Html>(), left = 0, height = 0.0
   for seen in View.all {
     map = draw_map(journey, scene, seen)
@@ -215,65 +207,13 @@ fn add_row(edit rows: Drawing, journey: Journey, scene: Scene) {
     height = max(height, map.bottom)
   }
 
-  rows.shapes.push("""
-    <g transform='translate({margin} {rows.bottom})'>
+  picture.shapes.push("""
+    <g transform='translate({margin} {picture.bottom})'>
     <text y='20' class='date'>{scene.title}<tspan class='detail' dx='16'>{scene.detail}</tspan></text>
     {maps}</g>
 
     """)
-  rows.bottom += height + row_margin
-}
-
-fn draw_legend(top: F64) -> List<Html> {
-  var keys = List<Html>(), left = margin
-  for paint in Paint.all {
-    keys.push("""
-      <rect x='{left}' y='{top}' width='22' height='16' fill='{paint.color}' stroke='#4a5170'/>
-      <text x='{left + 29}' y='{top + 13.0}' class='detail'>{paint.label}</text>
-      """)
-    left += 52 + 7 * paint.label.size
-  }
-
-  keys
-}
-
-// The marks for calls, and then the route's legs from first to last, in their colors.
-fn draw_route_key(outcome: Outcome, legs: [Leg], top: F64) -> List<Html> {
-  var shapes = marks.draw_key(F64(margin), top)
-  drawn = legs.filter(leg => leg.stops.size > 1)
-  if drawn.is_empty() { return shapes }
-
-  (left, width) = (F64(margin) + marks.key_width, 160.0)
-  for index, leg in drawn {
-    x = number(left + width * F64(index) / F64(drawn.size), 2)
-    shapes.push("<path class='leg' stroke='{leg.color}' d='M{x} {top + 8.0}H{left + width}'/>\n")
-  }
-
-  last_day = figures.day(outcome.journey, outcome.route.size - 1)
-  shapes.push("""
-    <text x='{left + width + 12.0}' y='{top + 13.0}' class='detail'>The route's colors, from day 0 on the left to {last_day} on the right. Each ends at a numbered date.</text>
-    """)
-  shapes
-}
-
-fn describe(journey: Journey) -> Text {
-  planet = journey.planet
-  side = if journey.side == :either { "twilight" } else { journey.side.name }
-  "Tilt {planet.tilt}°, eccentricity {planet.eccentricity}, radius {journey.radius} km."
-    + " In Earth days, noon comes every {planet.day} and a year is {planet.year}."
-    + " The city can go {journey.speed} km/h, and needs {side},"
-    + " with the sun from {journey.band.low}° to {journey.band.high}°."
-}
-
-fn draw_cautions(cautions: [Text]) -> List<Html> {
-  var lines = List<Html>()
-  for index, caution in cautions {
-    lines.push(
-      "<text x='{margin}' y='{24 + index * caution_height}' font-size='14'>{caution}</text>"
-    )
-  }
-
-  lines
+  picture.bottom += height + row_margin
 }
 
 const style: Text = """
@@ -292,31 +232,13 @@ const style: Text = """
   """
 
 pub fn draw(outcome: Outcome, maps: MapCount) -> Text {
-  journey = outcome.journey
   steps = steps_to_show(outcome.route.size, maps)
-  cautions = cautions.lines_for(outcome)
-  shift = max(cautions.size - 1, 0) * caution_height  // There's always room for one.
-  list = marks.draw_list(outcome, F64(margin), F64(108 + shift), F64(page.width - 2 * margin))
-  legend_top = list.bottom + 10.0
-  var rows = Drawing { shapes: [], bottom: legend_top + legend_height }
-  if overview(outcome, steps) is some(scene) {
-    if not outcome.calls.is_empty() {
-      rows.shapes.append(draw_route_key(outcome, scene.legs, legend_top + key_height))
-      rows.bottom += key_height
-    }
-
-    add_row(edit rows, journey, scene)
-  }
-
+  whole_route = overview(outcome, steps)
+  var picture = heading.draw(outcome, whole_route.map(route_colors) else [])
+  if whole_route is some(scene) { add_row(edit picture, outcome.journey, scene) }
   for index in 0..steps.size {
-    add_row(edit rows, journey, dated_scene(outcome, steps, index))
+    add_row(edit picture, outcome.journey, dated_scene(outcome, steps, index))
   }
 
-  shapes: Html = """
-    <text x='{margin}' y='{62 + shift}' class='verdict'>{report.verdict(outcome)}</text>{draw_cautions(cautions)}
-    <text x='{margin}' y='{94 + shift}' class='detail'>{describe(journey)}</text>
-    {list.shapes}{draw_legend(legend_top)}
-    {rows.shapes}
-    """
-  page.svg(Drawing { shapes: [shapes], bottom: rows.bottom }, "{style}{marks.style_for(outcome)}")
+  page.svg(picture, "{style}{marks.style_for(outcome)}")
 }
