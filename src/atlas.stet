@@ -1,9 +1,11 @@
 // The picture: a heading, a row of maps for the whole route, and a row for each of several dates.
 import markup
+import vectors { vec2 }
 import ./figures { number }
 import ./grid { Pixel }
 import ./heading
 import ./journey { Journey }
+import ./labels { Frame }
 import ./light { Light, Sky }
 import ./marks { Site }
 import ./page { Drawing, Paint, background, margin }
@@ -161,6 +163,14 @@ fn route_colors(scene: Scene) -> List<Text> {
   scene.legs.filter(leg => leg.stops.size > 1).map(leg => leg.color)
 }
 
+// A polar map has "North" or "South" in its top left corner, and the flat map has no title. This
+// gives the text, and the room that it takes.
+fn draw_view_title(seen: View) -> (Html, List<Frame>) {
+  if seen == :flat { return ("", []) }
+  frame = Frame { corner: vec2(0.0, 0.0), size: vec2(48.0, 20.0) }
+  ("<text class='detail' y='14'>{seen.title}</text>", [frame])
+}
+
 fn draw_map(journey: Journey, scene: Scene, seen: View) -> Drawing {
   grid = journey.land.grid
   var shapes = List<Html>(), markers = List<Html>(), points = List<Point>()
@@ -187,14 +197,15 @@ fn draw_map(journey: Journey, scene: Scene, seen: View) -> Drawing {
       """)
   }
 
-  sites = marks.draw_sites(grid, scene.sites, seen, points)
-  map: Html = if seen == :flat {
-    "<g clip-path='url(#flat)'>{shapes}</g>{sites.shapes}{markers}"
+  (title, title_frames) = draw_view_title(seen)
+  sites = marks.draw_sites(grid, scene.sites, seen, points, title_frames)
+  clipped: Html = if seen == :flat {
+    "<g clip-path='url(#flat)'>{shapes}</g>"
   } else {
-    "<g clip-path='url(#polar)'>{shapes}</g>{sites.shapes}{markers}<text class='detail' y='14'>{seen.title}</text>"
+    "<g clip-path='url(#polar)'>{shapes}</g>"
   }
 
-  Drawing { shapes: [map], bottom: sites.bottom }
+  Drawing { shapes: ["{clipped}{sites.shapes}{markers}{title}"], bottom: sites.bottom }
 }
 
 // Adds a row at the bottom of the page. It's taller than its maps if some names didn't fit on them.

@@ -96,17 +96,20 @@ fn draw_name(kind: Kind, name: Block, frame: Frame) -> List<Html> {
   [plate] + name.draw(kind.name, frame.corner.x + padding, frame.corner.y + 1.0)
 }
 
-// Each site that the view shows has a mark, and a line to its name. `markers` are the dates'.
-pub fn draw_sites(grid: Grid, all_sites: [Site], seen: View, markers: [Point]) -> Drawing {
+// Each site that the view shows has a mark, and a line to its name. The names keep clear of the
+// dates' `markers` and the map's own `titles`.
+pub fn draw_sites(
+  grid: Grid,
+  all_sites: [Site],
+  seen: View,
+  markers: [Point],
+  titles: [Frame],
+) -> Drawing {
   shown = all_sites.filter(site => seen.shows(grid.center(site.pixel)))
   places = shown.map(site => seen.point(grid.center(site.pixel)))
-  var obstacles = markers.map(marker => Frame.around(marker, marker_room))
+  obstacles = markers.map(marker => Frame.around(marker, marker_room))
     + places.map(place => Frame.around(place, radius_at(place, markers) + 1.0))
-
-  // its title
-  if seen != :flat {
-    obstacles.push(Frame { corner: vec2(0.0, 0.0), size: vec2(48.0, 20.0) })
-  }
+    + titles
 
   map_size = vec2(F64(seen.width), F64(view.height))
   var placed = List<Label>(), bottom = map_size.y
