@@ -33,17 +33,16 @@ pub fn Drawing.add(edit self, take below: Drawing) {
 // `background`. So they aren't escaped, and mustn't hold any of the writer's words.
 pub fn svg(picture: Drawing, stylesheets: Str) -> Text {
   (height, radius) = (picture.bottom, view.height / 2)
-  body: Html = """
-    <clipPath id='flat'><rect width='{View.flat.width}' height='{view.height}'/></clipPath>
-    <clipPath id='polar'><circle cx='{radius}' cy='{radius}' r='{radius}'/></clipPath>
-    <rect width='100%' height='100%' fill='{background}'/>
-    {picture.shapes}
-    """
-  """
+  var file = """
     <svg xmlns='http://www.w3.org/2000/svg' viewBox='0 0 {width} {height}' width='{width}' height='{height}'>
     <title>Following the Twilight</title>
     {stylesheets}
-    {body.xml()}</svg>
+    <clipPath id='flat'><rect width='{View.flat.width}' height='{view.height}'/></clipPath>
+    <clipPath id='polar'><circle cx='{radius}' cy='{radius}' r='{radius}'/></clipPath>
+    <rect width='100%' height='100%' fill='{background}'/>
 
     """
+  for shape in picture.shapes { file.add(shape.xml()) }
+  file.add("</svg>\n")
+  file
 }
