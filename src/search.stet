@@ -22,27 +22,44 @@ spec fn has_open_move(land: Land, source: Source, to: Pixel) -> Bool {
   any from: Pixel { is_open_move(land, source, from, to) }
 }
 
-// Following this many moves takes about as long as making a `Sight`. It only affects the speed.
-const quick_tries = 32
-
+// Whether some dry move from these sources ends at this pixel.
 fn can_arrive(land: Land, sources: [Source], to: Pixel) -> Bool {
   claim result == any source in sources { has_open_move(land, source, to) }
 
-  // Short moves are the cheapest to follow and the likeliest to be dry, so they're tried first.
-  var tries = 0
-  for source in sources {
-    from = source.nearest(land.grid, to.column)
-    if source.spans(land.grid, from.column, to.column) {
-      if is_dry_between(land, from, to) { return true }
-      tries += 1
-      if tries == quick_tries { break }
-    }
+  first = sources.find_where(source => source.nearest_in_reach(land.grid, to) is not none)
+    else return false
+  has_quick_move(land, sources[first..], to) or has_move_in_sight(land, sources, to)
+}
+
+// Following this many moves takes about as long as making a `Sight`. It only affects the speed.
+const quick_tries = 32
+
+// Tries a few short moves, which are the cheapest to follow and the likeliest to be dry. There may
+// be a dry move even if this finds none.
+fn has_quick_move(land: Land, sources: [Source], to: Pixel) -> Bool {
+  claim if result {
+    any source in sources { has_open_move(land, source, to) }
   }
 
-  if tries == 0 { return false }
+  var tries = 0
+  for source in sources {
+    from = source.nearest_in_reach(land.grid, to) else continue
+    if is_dry_between(land, from, to) { return true }
+    tries += 1
+    if tries == quick_tries { break }
+  }
 
-  // Where the sea cuts a place off, there can be thousands of moves left, and all of them wet.
-  widest = sources.max_by(source => source.span) else never
+  false
+}
+
+// Tries every move that's in no sea's shadow. Where the sea cuts a place off, there can be
+// thousands of moves in reach, and all of them wet. It's inline only for speed.
+inline fn has_move_in_sight(land: Land, sources: [Source], to: Pixel) -> Bool {
+  require land.grid.has(to)
+
+  claim result == any source in sources { has_open_move(land, source, to) }
+
+  widest = sources.max_by(source => source.span) else return false
   sight = Sight(land, to, widest.span)
   sources.any(source => can_arrive_from(land, sight, source, to))
 }
