@@ -128,3 +128,9 @@ pub fn Call.openings(self, journey: Journey, horizon: Int) -> Set<Int> {
 
   openings
 }
+
+// Whether a city that was put there could make the call on any date. With the horizon at step 0,
+// the search stops at the first opening.
+pub fn Call.has_opening(self, journey: Journey) -> Bool {
+  not @openings(journey, horizon: 0).is_empty()
+}

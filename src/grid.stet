@@ -139,7 +139,8 @@ pub spec fn Grid.is_at(self, pixel: Pixel, north: F64, east: F64) -> Bool {
 }
 
 // The pixels that a place is in or on the edge of, from degrees as they were typed. The southern
-// come first, and then the eastern.
+// come first, and then the eastern, which is why the rows and columns are tried backward. Each one
+// is tried, since dividing the degrees by a pixel's size could round a place off an edge.
 pub fn Grid.pixels_at(self, north: F64, east: F64) -> List<Pixel> {
   claim every pixel: Pixel { result.has(pixel) == @is_at(pixel, north, east) }
 

@@ -156,7 +156,7 @@ fn why_missed(journey: Journey, reach: Reach, trunk: Branch, call: Call) -> Reas
 
   if not journey.land.has(call.pixel) { return :at_sea }
   if call.earliest > call.latest { return :no_step }
-  if call.openings(journey, 0).is_empty() { return :no_twilight }
+  if not call.has_opening(journey) { return :no_twilight }
 
   ends = branches_after(journey, reach, trunk.end(), [trunk], call).map(branch => branch.end())
   end = ends.max() else return :out_of_reach

@@ -8,7 +8,7 @@ import ./crossing {
 }
 import ./grid { Grid, Pixel, Tangent, Turn }
 import ./land { Land }
-import ./waters { Sea, Waters, margin }
+import ./waters { Sea, Waters }
 
 // Both ends are included.
 data Fan { low: Slope, high: Slope }
@@ -19,6 +19,11 @@ spec fn is_in(fans: [Fan], slope: Slope) -> Bool {
   any fan in fans { fan.has(slope) }
 }
 
+// A shadow is aimed this far inside its sea, as a tangent, to leave room for rounding. A tangent
+// changes at least as fast as its angle, so that's at most a tenth of the sea's margin, and the
+// shadow still covers all of its pixels. It only affects the speed.
+const inset = 1e-10
+
 // The arcs that meet this sea as they pass through its column.
 fn shadow_of(sea: Sea, passage: Passage) -> Fan? {
   claim every slope: Slope {
@@ -27,9 +32,8 @@ fn shadow_of(sea: Sea, passage: Passage) -> Fan? {
     }
   }
 
-  // Aiming a little inside the sea leaves room for rounding.
   Passage { start, entry, exit } = passage
-  (south, north) = (sea.south + margin / 10.0, sea.north - margin / 10.0)
+  (south, north) = (sea.south + inset, sea.north - inset)
   lowest = min(slope_through(start, south, entry), slope_through(start, south, exit))
   highest = max(slope_through(start, north, entry), slope_through(start, north, exit))
   low = try Slope.of(max(lowest, -steepest))

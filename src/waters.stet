@@ -4,7 +4,7 @@ import ./grid { Grid }
 
 // An arc that comes this close to a pixel, in radians, touches it. So rounding can't let the city
 // slip between two seas that meet at a corner.
-pub const margin = 1e-9
+const margin = 1e-9
 
 // An unbroken stretch of sea, with the margin at both ends.
 pub data Sea { south: F64, north: F64 } where south <= north
