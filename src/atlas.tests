@@ -1,4 +1,5 @@
 import ./calls { Call }
+import ./grid { every_pixel }
 import ./light { Band }
 import ./planet { Planet }
 import ./route { plan }
@@ -14,7 +15,7 @@ test "the dates are evenly spaced, end with the route, and don't repeat" {
 test "each pixel is painted exactly once" {
   journey = random_world(each(0..30))
   layers = light_layers(journey, journey.sky(3))
-  for pixel in Region.select(journey.land.grid, _ => true).pixels() {
+  for pixel in every_pixel(journey.land.grid) {
     expect layers.count(layer => layer.region.has(pixel)) == 1
   }
 }

@@ -1,5 +1,5 @@
 import random
-import ./region { Region }
+import ./grid { every_pixel }
 import ./worlds { random_world, upright_world }
 
 fn anytime_at(pixel: Pixel, rest: Size) -> Call {
@@ -23,7 +23,7 @@ test "past the horizon, only a first opening is looked for" {
 test "the openings are the same as from trying each step of each stay" (seed: Int) {
   var rng = random.new(seed)
   journey = random_world(seed)
-  for pixel in Region.select(journey.land.grid, _ => true).pixels() {
+  for pixel in every_pixel(journey.land.grid) {
     call = Call {
       name: "",
       pixel,

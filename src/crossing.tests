@@ -1,7 +1,6 @@
 import math { tau }
 import random
-import ./grid { latitude_of, longitude_of }
-import ./region { Region }
+import ./grid { every_pixel, latitude_of, longitude_of }
 import ./worlds { lake_country }
 
 fn at(row: u16, column: u16) -> Pixel { Pixel { row, column } }
@@ -48,7 +47,7 @@ fn pixels_on_the_way(grid: Grid, from: Pixel, to: Pixel, slack: F64) -> Set<Pixe
 
 test "a lake blocks just the arcs that touch it" {
   grid = Grid(12)
-  everywhere = Region.select(grid, _ => true).pixels()
+  everywhere = every_pixel(grid)
   from = at(u16(each(0..6)), 1)
   for to in everywhere {
     if to.column == 7 { continue }  // Crossing a pole has its own test.
@@ -89,7 +88,7 @@ test "the way to the opposite meridian is over the nearer pole, which has to be 
 test "on any grid, a lake blocks just the arcs that touch it" (seed: Int) {
   var rng = random.new(seed)
   grid = Grid(2 * rng.between(2, 30))
-  everywhere = Region.select(grid, _ => true).pixels()
+  everywhere = every_pixel(grid)
   from = everywhere[rng.below(everywhere.size)]
   to = everywhere[rng.below(everywhere.size)]
 
@@ -122,7 +121,7 @@ test "an arc that passes close by a pole needs only the pixels on its way" {
 
 test "the halfway point is half of a move's length from each end" {
   grid = Grid(each(4, 10, 12))
-  everywhere = Region.select(grid, _ => true).pixels()
+  everywhere = every_pixel(grid)
   for from in everywhere {
     for to in everywhere {
       middle = halfway(grid, from, to)
@@ -169,7 +168,7 @@ test "among many lakes, going by tangents finds the same water as going by latit
   grid = Grid(2 * rng.between(2, 40))
   wetness = 0.3 * rng.float().powi(2)
   land = lake_country(edit rng, grid, wetness)
-  everywhere = Region.select(grid, _ => true).pixels()
+  everywhere = every_pixel(grid)
   to = everywhere[rng.below(everywhere.size)]
   for from in everywhere {
     if (Int(from.column) - to.column) % (grid.width / 2) == 0 { continue }  // on a meridian

@@ -1,4 +1,5 @@
-fn every_pixel(grid: Grid) -> List<Pixel> {
+// Row by row, from the northwest corner.
+pub fn every_pixel(grid: Grid) -> List<Pixel> {
   List.filled_by(grid.width * grid.height(), at => {
     Pixel { row: u16(at / grid.width), column: u16(at % grid.width) }
   })

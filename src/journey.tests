@@ -1,3 +1,4 @@
+import ./grid { every_pixel }
 import ./region { Region }
 import ./worlds { random_world, upright_world }
 
@@ -6,7 +7,7 @@ test "a move is within the speed just if its length is" (seed: Int) {
   journey = Journey { ..world, speed: world.speed * each(0.0, 1.0, 5.0) }
   grid = journey.land.grid
   for from in Region.select(grid, pixel => pixel.column == 1).pixels() {
-    for to in Region.select(grid, _ => true).pixels() {
+    for to in every_pixel(grid) {
       (here, there) = (grid.center(from), grid.center(to))
       km = journey.radius * here.cross(there).length().atan2(here.dot(there))
       expect journey.is_within_speed(from, to) == (km <= journey.speed * 24.0)

@@ -1,3 +1,4 @@
+import ./grid { every_pixel }
 import ./region { Region }
 
 fn Land.drawn(self) -> Text {
@@ -58,7 +59,7 @@ test "a pixel is sea just if some drawn sea overlaps it, at any two sizes" (seed
   })
 
   land = Land.from_drawing(grid, drawing.join("\n"))
-  for pixel in Region.select(grid, _ => true).pixels() {
+  for pixel in every_pixel(grid) {
     is_wet = overlaps(pixel.row, grid.height(), sea_line, lines)
       and overlaps(pixel.column, grid.width, sea_mark, marks)
     expect land.has(pixel) == not is_wet

@@ -1,5 +1,4 @@
-import ./grid { Grid, direction, longitude_of }
-import ./region
+import ./grid { Grid, direction, every_pixel, longitude_of }
 
 const upright = Planet { tilt: 0.0, day: 1.0, year: 360.0, eccentricity: 0.0, perihelion: 0.0 }
 
@@ -42,7 +41,7 @@ test "dawn and dusk are told apart on a very long oval" {
 
 test "upright or upside down on a round orbit, it's dawn just west of noon, for any day" {
   grid = Grid(12)
-  places = region.Region.select(grid, _ => true).pixels().map(pixel => grid.center(pixel))
+  places = every_pixel(grid).map(pixel => grid.center(pixel))
   (tilt, year) = (each(0.0, 180.0), each(1e-100, 0.3, 360.0, 1e100))
   for power in -100..100 {
     for figure in [1.1, 2.0, 5.0] {

@@ -1,6 +1,10 @@
+fn region_of(grid: Grid, bits: u32) -> Region {
+  Region.select(grid, pixel => ((bits >> (pixel.row * 8 + pixel.column)) & 1) == 1)
+}
+
 test "a region has just the pixels that were selected, once each" (bits: u32) {
   grid = Grid(8)
-  region = Region.select(grid, pixel => ((bits >> (pixel.row * 8 + pixel.column)) & 1) == 1)
+  region = region_of(grid, bits)
   var expected = List<Pixel>()
   for at in 0..32 {
     pixel = Pixel { row: u16(at / 8), column: u16(at % 8) }
@@ -22,8 +26,4 @@ test "regions add and subtract pixel by pixel" (a: u32, b: u32, c: u32) {
   var dropped = region_of(grid, b)
   dropped.add(region_of(grid, c))
   expect region_of(grid, a).without(grid, dropped) == region_of(grid, a & ~(b | c))
-}
-
-fn region_of(grid: Grid, bits: u32) -> Region {
-  Region.select(grid, pixel => ((bits >> (pixel.row * 8 + pixel.column)) & 1) == 1)
 }

@@ -1,5 +1,5 @@
 import random
-import ./grid { Grid }
+import ./grid { Grid, every_pixel }
 import ./light { Band }
 import ./worlds { belt, lake_country, random_world, upright_world }
 
@@ -7,7 +7,7 @@ import ./worlds { belt, lake_country, random_world, upright_world }
 // has haversines and sines.
 fn slow_search(journey: Journey, stays: [Stay] = []) -> List<List<Pixel>> {
   grid = journey.land.grid
-  everywhere = Region.select(grid, _ => true).pixels()
+  everywhere = every_pixel(grid)
   var history = List<List<Pixel>>()
   for step in 0..=Int(journey.steps) {
     sky = journey.sky(step)

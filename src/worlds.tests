@@ -1,7 +1,7 @@
 // Journeys that several modules' tests share.
 import random
 import ./calls { Call }
-import ./grid { Grid, Pixel }
+import ./grid { Grid, Pixel, every_pixel }
 import ./journey { Journey, Stay }
 import ./land { Land }
 import ./light { Band, Side }
@@ -119,13 +119,8 @@ pub fn random_calls(seed: Int, journey: Journey) -> List<Call> {
     step = rng.between(index * steps / count, (index + 1) * steps / count)
     reachable = search.places_by_way_of(journey, stays)
     is_on_the_way = step < reachable.size and rng.chance(0.85)
-    places = if is_on_the_way {
-      reachable[step]
-    } else {
-      Region.select(journey.land.grid, _ => true)
-    }
-
-    pixel = rng.choice(places.pixels()) else panic("no step of the search is empty")
+    places = if is_on_the_way { reachable[step].pixels() } else { every_pixel(journey.land.grid) }
+    pixel = rng.choice(places) else panic("no step of the search is empty")
     if is_on_the_way { stays.push(Stay { pixel, first: step, last: step }) }
     is_dated = index > 0 and rng.chance(0.5)
     calls.push(Call {
