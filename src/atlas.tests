@@ -32,23 +32,6 @@ test "a single pixel that's left has its area given" {
   expect draw(plan(journey), 1).contains("It could be anywhere in 308,716 km².")
 }
 
-test "a picture that dooms a moving city says what the pixels may have cost it" {
-  svg = draw(plan(Journey { ..upright_world(belt("#"), 56.0), steps: 100 }), 1)
-  expect svg.contains("All routes end on day")
-  expect svg.contains("whole pixels may cost the city up to 98% of its speed")
-}
-
-test "the picture has the pixels' caution whenever a moving city is left behind" (seed: Int) {
-  outcome = plan(random_world(seed))
-  svg = draw(outcome, 1)
-  if outcome.journey.speed > 0.0 and outcome.fatal_step() is some(step) and step > 0 {
-    summary = report.summary(outcome)
-    expect summary.lines().last() is some(caution) and svg.contains(caution)
-  } else {
-    expect not svg.contains("Caution: whole pixels")
-  }
-}
-
 test "the picture repeats the writer's question" {
   world = upright_world("#", 55.6)
   planet = Planet { ..world.planet, tilt: 12.0, eccentricity: 0.25 }
@@ -66,17 +49,17 @@ test "at any scale, the area is within 5%" (seed: Int) {
   expect (said - area).abs() <= 0.05 * area
 }
 
+fn texts_in(svg: Str) -> List<Str> { svg.split_in(ascii_set("<>")).list() }
+
 test "the picture has just the summary's cautions, in the same words and order" (seed: Int) {
   world = random_world(seed)
   band = each(world.band, Band(world.band.low, world.band.low + 10.0))
-  journey = Journey { ..world, band, steps: each(3, 30) }
+  journey = Journey { ..world, band, steps: each(3, world.steps, 30) }
   outcome = plan(journey, each([], random_calls(seed, journey)))
   (svg, summary) = (draw(outcome, 1), report.summary(outcome))
-  expect svg.split_in(ascii_set("<>")).filter(text => text.starts_with("Caution"))
+  expect texts_in(svg).filter(text => text.starts_with("Caution"))
     == summary.lines().filter(line => line.starts_with("Caution"))
 }
-
-fn texts_in(svg: Str) -> List<Str> { svg.split_in(ascii_set("<>")).list() }
 
 test "the picture has just the summary's lines about calls, in order" (seed: Int) {
   journey = random_world(seed)

@@ -23,6 +23,12 @@ fn cautioned_percent(outcome: Outcome) -> Int? {
   rest.cut('%').0.to_int()
 }
 
+test "a city that's faster than the twilight, and is left behind, is told the pixels' share" {
+  outcome = plan(Journey { ..upright_world(belt("#"), 56.0), steps: 100 })
+  expect verdict(outcome).starts_with("All routes end on day")
+  expect summary(outcome).contains("whole pixels may cost the city up to 98% of its speed")
+}
+
 test "just the moving cities that are left behind are told the pixels' share" (seed: Int) {
   world = random_world(seed)
   journey = Journey { ..world, speed: each(world.speed, 0.0, 5e-324, 1e100) }
