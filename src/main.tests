@@ -25,7 +25,20 @@ fn with_tool(scene: fn()) {
 const on_the_belt = "--seas belt --width 72 --tilt 0 --eccentricity 0 --day 72 --step 1 --band -5 0"
 const on_the_thin_belt = "--seas thin-belt --tilt 0 --eccentricity 0"
 const by_the_strait = "--seas strait --tilt 0 --eccentricity 0"
+const on_the_ring = "--seas ring --tilt 0 --eccentricity 0 --width 72 --band -20 0"
+const round_the_ring = "{on_the_ring} --day 72 --step 1"
+const by_inland_seas = "--seas inland-seas --width 48 --day 48 --step 1 --duration 6 --band -18 0"
+const standing_still = "--tilt 0 --eccentricity 0 --step 1 --speed 0 --duration 1"
 const csv_header = "day,latitude,longitude,sun_height,side,km_per_hour\n"
+
+fn summary_with_calls(arguments: Str, calls: Str) -> Text {
+  write_file("story", calls)
+  run = run_command("{arguments} --calls story")
+  expect run.exit_code == 0
+  run.stdout
+}
+
+fn saved_files() -> (Text?, Text?) { (read_file("out/route.csv"), read_file("out/maps.svg")) }
 
 test "a city that keeps pace has its route saved" with scenarios {
   with_tool(() => {
@@ -106,8 +119,6 @@ test "a picture that can't be replaced isn't left beside the new route" with sce
     expect read_file("out/route.csv") == ""
   })
 }
-
-fn saved_files() -> (Text?, Text?) { (read_file("out/route.csv"), read_file("out/maps.svg")) }
 
 fn files_saved_by(arguments: Str) -> (Text?, Text?) {
   expect run_command(arguments).exit_code == 0
@@ -335,16 +346,6 @@ test "a sun that moves just the band's width in a step isn't cautioned" with sce
   })
 }
 
-const on_the_ring = "--seas ring --tilt 0 --eccentricity 0 --width 72 --band -20 0"
-const by_inland_seas = "--seas inland-seas --width 48 --day 48 --step 1 --duration 6 --band -18 0"
-
-fn summary_with_calls(arguments: Str, calls: Str) -> Text {
-  write_file("story", calls)
-  run = run_command("{arguments} --calls story")
-  expect run.exit_code == 0
-  run.stdout
-}
-
 test "the city makes its calls, and rests for whole steps" with scenarios {
   with_tool(() => {
     calls = """
@@ -352,16 +353,15 @@ test "the city makes its calls, and rests for whole steps" with scenarios {
 
         Smith & "Sons" ,3,172 , rest 1
       """
-    expect summary_with_calls("{on_the_ring} --day 72 --step 1 --speed 25 --duration 24", calls)
-      == """
-        The city survives to day 24 (year 1, northern spring).
-        One route goes 11,664 km from 2.5°N 107.5°W to 2.5°N 147.5°E, at up to 23.14 km/h.
-        Calls at Salt Gate on day 5 (year 1, northern spring), and stays until day 7.
-        Calls at Smith & "Sons" on day 18 (year 1, northern spring), and stays until day 19.
-        In each step of 24 hours, the city can go 600 km. A pixel is 556 km tall.
-        Saved maps.svg and route.csv in twilight-maps.
+    expect summary_with_calls("{round_the_ring} --speed 25 --duration 24", calls) == """
+      The city survives to day 24 (year 1, northern spring).
+      One route goes 11,664 km from 2.5°N 107.5°W to 2.5°N 147.5°E, at up to 23.14 km/h.
+      Calls at Salt Gate on day 5 (year 1, northern spring), and stays until day 7.
+      Calls at Smith & "Sons" on day 18 (year 1, northern spring), and stays until day 19.
+      In each step of 24 hours, the city can go 600 km. A pixel is 556 km tall.
+      Saved maps.svg and route.csv in twilight-maps.
 
-        """
+      """
   })
 }
 
@@ -372,18 +372,17 @@ test "a call that doesn't fit is missed, and the list goes on" with scenarios {
       Salt Gate, 2, -132
       Last Inn, 2, 167
       """
-    expect summary_with_calls("{on_the_ring} --day 72 --step 1 --speed 25 --duration 24", calls)
-      == """
-        The city survives to day 24 (year 1, northern spring).
-        One route goes 11,664 km from 2.5°N 107.5°W to 2.5°N 147.5°E, at up to 23.14 km/h.
-        Calls at Far Wells on day 16 (year 1, northern spring), and stays until day 19.
-        Misses Salt Gate: it doesn't fit after the calls before it.
-        Calls at Last Inn on day 20 (year 1, northern spring).
-        In each step of 24 hours, the city can go 600 km. A pixel is 556 km tall.
-        Caution: whole pixels may cost the city up to 100% of its speed. Try a larger --width.
-        Saved maps.svg and route.csv in twilight-maps.
+    expect summary_with_calls("{round_the_ring} --speed 25 --duration 24", calls) == """
+      The city survives to day 24 (year 1, northern spring).
+      One route goes 11,664 km from 2.5°N 107.5°W to 2.5°N 147.5°E, at up to 23.14 km/h.
+      Calls at Far Wells on day 16 (year 1, northern spring), and stays until day 19.
+      Misses Salt Gate: it doesn't fit after the calls before it.
+      Calls at Last Inn on day 20 (year 1, northern spring).
+      In each step of 24 hours, the city can go 600 km. A pixel is 556 km tall.
+      Caution: whole pixels may cost the city up to 100% of its speed. Try a larger --width.
+      Saved maps.svg and route.csv in twilight-maps.
 
-        """
+      """
   })
 }
 
@@ -393,16 +392,15 @@ test "a call is put off so that a later one can be made" with scenarios {
       Old Mill, 2, -112
       Salt Gate, 2, -132, from 30, rest 3
       """
-    expect summary_with_calls("{on_the_ring} --day 72 --step 1 --speed 25 --duration 52", calls)
-      == """
-        The city survives to day 52 (year 1, northern spring).
-        One route goes 27,217 km from 2.5°N 92.5°E to 2.5°N 152.5°W, at up to 23.14 km/h.
-        Calls at Old Mill on day 41 (year 1, northern spring).
-        Calls at Salt Gate on day 45 (year 1, northern spring), and stays until day 48.
-        In each step of 24 hours, the city can go 600 km. A pixel is 556 km tall.
-        Saved maps.svg and route.csv in twilight-maps.
+    expect summary_with_calls("{round_the_ring} --speed 25 --duration 52", calls) == """
+      The city survives to day 52 (year 1, northern spring).
+      One route goes 27,217 km from 2.5°N 92.5°E to 2.5°N 152.5°W, at up to 23.14 km/h.
+      Calls at Old Mill on day 41 (year 1, northern spring).
+      Calls at Salt Gate on day 45 (year 1, northern spring), and stays until day 48.
+      In each step of 24 hours, the city can go 600 km. A pixel is 556 km tall.
+      Saved maps.svg and route.csv in twilight-maps.
 
-        """
+      """
   })
 }
 
@@ -557,8 +555,6 @@ test "a port and a start on a drawn coast are on land at any width" with scenari
   })
 }
 
-const standing_still = "--tilt 0 --eccentricity 0 --step 1 --speed 0 --duration 1"
-
 test "a start and a call at two corners of one pixel of land both go to it" with scenarios {
   sea = "{".".repeat(144)}\n"
   arguments = "{standing_still} --seas cape --width 72 --band -20 0 --day 72 --start 5 105"
@@ -638,10 +634,7 @@ test "the list of calls is never saved over" with scenarios {
 test "route.csv names a call from its arrival to the end of its rest" with scenarios {
   with_tool(() => {
     calls = "Gate, 1, 101\nReef, 40, 0\n\"Old\" Mill, 1, 86, rest 1"
-    _ = summary_with_calls(
-      "{on_the_ring} --day 72 --step 1 --speed 25 --start 1 101 --duration 4 -o out",
-      calls,
-    )
+    _ = summary_with_calls("{round_the_ring} --speed 25 --start 1 101 --duration 4 -o out", calls)
     expect read_file("out/route.csv") == """
       day,latitude,longitude,sun_height,side,km_per_hour,call
       0,2.5,102.5,-12.488,dusk,0,Gate
@@ -653,8 +646,6 @@ test "route.csv names a call from its arrival to the end of its rest" with scena
       """
   })
 }
-
-const round_the_ring = "{on_the_ring} --day 72 --step 1"
 
 test "--every says how many rows it saved" with scenarios {
   (days, rows) = each(("7", 5), ("0.4", 25), ("100", 2), ("1e-100", 25), ("1e100", 2))
