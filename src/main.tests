@@ -1,11 +1,12 @@
-// These tests run the real main on a simulated machine.
+// These tests run the real main on a simulated machine. So do those in command/, which has a file
+// for each topic and shares the helpers below.
 import random
 import server/scenarios { check_concurrent, main_host, read_file, run_command, write_file }
 import ./worlds { belt }
 
 const inland_seas: Str = embed "../examples/inland-seas.txt"
 
-fn with_tool(scene: fn()) {
+pub fn with_tool(scene: fn()) {
   (sea, ocean) = ("............\n".repeat(4), ".\n".repeat(89))
   scenarios.run(
     main,
@@ -22,23 +23,28 @@ fn with_tool(scene: fn()) {
   )
 }
 
-const on_the_belt = "--seas belt --width 72 --tilt 0 --eccentricity 0 --day 72 --step 1 --band -5 0"
-const on_the_thin_belt = "--seas thin-belt --tilt 0 --eccentricity 0"
-const by_the_strait = "--seas strait --tilt 0 --eccentricity 0"
-const on_the_ring = "--seas ring --tilt 0 --eccentricity 0 --width 72 --band -20 0"
-const round_the_ring = "{on_the_ring} --day 72 --step 1"
-const by_inland_seas = "--seas inland-seas --width 48 --day 48 --step 1 --duration 6 --band -18 0"
-const standing_still = "--tilt 0 --eccentricity 0 --step 1 --speed 0 --duration 1"
-const csv_header = "day,latitude,longitude,sun_height,side,km_per_hour\n"
+pub const on_the_belt =
+  "--seas belt --width 72 --tilt 0 --eccentricity 0 --day 72 --step 1 --band -5 0"
 
-fn summary_with_calls(arguments: Str, calls: Str) -> Text {
+pub const on_the_thin_belt = "--seas thin-belt --tilt 0 --eccentricity 0"
+pub const by_the_strait = "--seas strait --tilt 0 --eccentricity 0"
+pub const on_the_ring = "--seas ring --tilt 0 --eccentricity 0 --width 72 --band -20 0"
+pub const round_the_ring = "{on_the_ring} --day 72 --step 1"
+
+pub const by_inland_seas =
+  "--seas inland-seas --width 48 --day 48 --step 1 --duration 6 --band -18 0"
+
+pub const standing_still = "--tilt 0 --eccentricity 0 --step 1 --speed 0 --duration 1"
+pub const csv_header = "day,latitude,longitude,sun_height,side,km_per_hour\n"
+
+pub fn summary_with_calls(arguments: Str, calls: Str) -> Text {
   write_file("story", calls)
   run = run_command("{arguments} --calls story")
   expect run.exit_code == 0
   run.stdout
 }
 
-fn saved_files() -> (Text?, Text?) { (read_file("out/route.csv"), read_file("out/maps.svg")) }
+pub fn saved_files() -> (Text?, Text?) { (read_file("out/route.csv"), read_file("out/maps.svg")) }
 
 test "a city that keeps pace has its route saved" with scenarios {
   with_tool(() => {
@@ -72,90 +78,6 @@ test "a water world has no route" with scenarios {
       == "All routes end on day 0 (year 1, northern spring): no land is in the chosen twilight."
     expect read_file("twilight-maps/route.csv") == csv_header
     expect read_file("twilight-maps/maps.svg") is some(svg) and svg.contains("nowhere to stand")
-  })
-}
-
-test "bad input is explained, and nothing is written" with scenarios {
-  (arguments, message) = each(
-    ("--seas missing", "no such file or folder"),
-    ("--seas ragged", "--seas: line 2 isn't the same length as line 1"),
-    ("--eccentricity 1", "must be at least 0 and below 1"),
-    ("--band 0 -6", "--band needs the lower height first"),
-    ("--band -91 0", "must be from -90 to 90"),
-    ("--day 0", "must be above 0"),
-    ("--every 0", "--every: must be above 0"),
-    ("--every -7", "--every: must be above 0"),
-    ("--every 9e-101", "--every: must be above 0"),
-    ("--every 2e100", "--every: must be above 0"),
-    ("--every nan", "--every"),
-    ("--every week", "--every"),
-    ("--speed nan", "--speed"),
-    ("--width 71", "must be even"),
-    ("--seas belt --width 72 --start 40 95", "--start is at sea"),
-    ("--sea-percent 0 --start 0 -90", "goes by the center of the start's pixel"),
-  )
-  with_tool(() => {
-    run = run_command(arguments)
-    expect run.exit_code == 2 and run.stdout == ""
-    expect run.stderr.contains(message)
-    expect read_file("twilight-maps/route.csv") is none
-  })
-}
-
-test "output that can't be saved is reported" with scenarios {
-  with_tool(() => { expect run_command("--width 8 -o belt/maps").exit_code == 3 })
-}
-
-const tiny = "--width 8 --sea-percent 0 --band -40 0 --step 10 --maps 1 -o out"
-const surviving = "{tiny} --duration 30 --speed 99"
-const doomed = "{tiny} --duration 90 --speed 0"
-
-test "a picture that can't be replaced isn't left beside the new route" with scenarios {
-  with_tool(() => {
-    expect run_command(doomed).exit_code == 0
-    main_host().edit_disk(disk => { disk.denied = ["out/maps.svg"] })
-    expect run_command(surviving).exit_code == 3
-    expect read_file("out/maps.svg") is some(svg) and svg.contains("All routes end")
-    expect read_file("out/route.csv") == ""
-  })
-}
-
-fn files_saved_by(arguments: Str) -> (Text?, Text?) {
-  expect run_command(arguments).exit_code == 0
-  saved_files()
-}
-
-test "whatever fails, a saved route belongs to the picture beside it" with scenarios {
-  with_tool(() => {
-    after = files_saved_by(surviving)
-    before = files_saved_by(doomed)
-    run = simulate(() => run_command(surviving))
-    files = saved_files()
-    expect files == before or files == after or files.0 == ""
-    if run.exit_code == 0 or run.stdout != "" { expect files == after }
-    expect files_saved_by(surviving) == after
-  })
-}
-
-test "two runs that share a folder leave both files of one of them" with scenarios {
-  with_tool(() => check_concurrent(surviving, doomed))
-}
-
-test "the drawing is never saved over" with scenarios {
-  drawing = each("out/route.csv", "out/maps.svg")
-  with_tool(() => {
-    write_file(drawing, "#")
-    run = run_command("--width 8 --step 90 --seas {drawing} -o {each("out", "./out/")}")
-    expect read_file(drawing) == "#"
-    expect run.exit_code == 2 and run.stderr.contains("--seas would be saved over")
-  })
-}
-
-test "a start on the wrong side is explained when the sun is going backward" with scenarios {
-  with_tool(() => {
-    run = run_command("--seas belt --width 72 --tilt 0 --day 1e9 --side dusk --start 1 95")
-    expect run.exit_code == 2
-    expect run.stderr.contains("the sun is rising") and not run.stderr.contains("sunset at 90°E")
   })
 }
 
@@ -600,34 +522,6 @@ test "a planet with a very long day still has a dawn" with scenarios {
       .starts_with("The city survives")
     run = run_command("{upright} --day 1e30 --side dusk --start 0 -95")
     expect run.exit_code == 2 and run.stderr.contains("the sun is rising")
-  })
-}
-
-test "a bad list of calls is explained, and nothing is written" with scenarios {
-  (file, message) = each(
-    ("backward", "--calls: line 3: from is after by"),
-    ("blank", "--calls: the file has no calls"),
-    ("latin", "UTF-8"),
-    ("missing", "no such file or folder"),
-  )
-  with_tool(() => {
-    write_file("backward", "Salt Gate, 2, -132\n\nFar Wells, 3, 172, from 20, by 10\n")
-    write_file("blank", "\n \n")
-    write_file("latin", concat([[0xe9], ", 0, 0"]))
-    run = run_command("--width 72 --calls {file}")
-    expect run.exit_code == 2 and run.stdout == ""
-    expect run.stderr.contains(message)
-    expect read_file("twilight-maps/route.csv") is none
-  })
-}
-
-test "the list of calls is never saved over" with scenarios {
-  list = each("out/route.csv", "out/maps.svg")
-  with_tool(() => {
-    write_file(list, "Gate, 0, 0")
-    run = run_command("--width 8 --step 90 --calls {list} -o {each("out", "./out/")}")
-    expect read_file(list) == "Gate, 0, 0"
-    expect run.exit_code == 2 and run.stderr.contains("--calls would be saved over")
   })
 }
 
