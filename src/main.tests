@@ -1,7 +1,7 @@
 // These tests run the real main on a simulated machine. So do those in command/, which has a file
 // for each topic and shares the helpers below.
 import random
-import server/scenarios { check_concurrent, main_host, read_file, run_command, write_file }
+import server/scenarios { read_file, run_command, write_file }
 import ./worlds { belt }
 
 const inland_seas: Str = embed "../examples/inland-seas.txt"
@@ -23,8 +23,7 @@ pub fn with_tool(scene: fn()) {
   )
 }
 
-pub const on_the_belt =
-  "--seas belt --width 72 --tilt 0 --eccentricity 0 --day 72 --step 1 --band -5 0"
+const on_the_belt = "--seas belt --width 72 --tilt 0 --eccentricity 0 --day 72 --step 1 --band -5 0"
 
 pub const on_the_ring = "--seas ring --tilt 0 --eccentricity 0 --width 72 --band -20 0"
 pub const round_the_ring = "{on_the_ring} --day 72 --step 1"
@@ -63,6 +62,23 @@ test "a city that's too slow is told the date" with scenarios {
     run = run_command("{on_the_belt} --speed 23")
     expect run.exit_code == 0
     expect run.stdout.starts_with("All routes end on day 1 (year 1, northern spring).\n")
+  })
+}
+
+test "a tipped planet with a day longer than its year leaves a still city behind" with scenarios {
+  planet = "--tilt 150 --day 400 --year 40 --eccentricity 0.3 --perihelion 70 --radius 3000"
+  city = "--band -35 5 --speed 0 --start 45 -125"
+  with_tool(() => {
+    write_file("land", "#\n")
+    run = run_command("--seas land {planet} {city} --width 36 --step 2 -o book/maps")
+    expect run.exit_code == 0
+    expect run.stdout == """
+      All routes end on day 4 (year 1, northern spring).
+      One of the last routes goes 0 km from 45°N 125°W to 45°N 125°W, at up to 0 km/h.
+      In each step of 48 hours, the city can go 0 km. A pixel is 523.6 km tall.
+      Saved maps.svg and route.csv in book/maps.
+
+      """
   })
 }
 

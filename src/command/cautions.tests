@@ -149,6 +149,22 @@ test "a rest that fits only with shorter steps is cautioned" with scenarios {
   })
 }
 
+test "a call that's out of reach gets no caution about steps, though its rest is rounded up"
+    with scenarios {
+  arguments = "{round_the_ring} --speed 25 --start 2 107 --duration 10"
+  with_tool(() => {
+    expect summary_with_calls(arguments, "Camp, 2, 82, rest 0.1\n") == """
+      The city survives to day 10 (year 1, northern spring).
+      One route goes 5,554 km from 2.5°N 107.5°E to 2.5°N 57.5°E, at up to 23.14 km/h.
+      Misses Camp: no route gets there in time.
+      In each step of 24 hours, the city can go 600 km. A pixel is 556 km tall.
+      Caution: whole pixels may cost the city up to 100% of its speed. Try a larger --width.
+      Saved maps.svg and route.csv in twilight-maps.
+
+      """
+  })
+}
+
 test "a causeway that the map loses is cautioned" with scenarios {
   with_tool(() => {
     write_file("causeway", "{".\n".repeat(123)}#\n{".\n".repeat(126)}")

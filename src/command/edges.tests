@@ -41,3 +41,18 @@ test "a start at a corner of four pixels of land goes to the southeastern" with 
       """
   })
 }
+
+test "a start on the map's left edge goes to land on its right edge" with scenarios {
+  with_tool(() => {
+    write_file("cape", "~###\r\n")
+    run = run_command("{standing_still} --seas cape --width 72 --band -90 -60 --start 0 -180")
+    expect run.exit_code == 0
+    expect run.stdout == """
+      The city survives to day 1 (year 1, northern spring).
+      One route goes 0 km from 2.5°S 177.5°E to 2.5°S 177.5°E, at up to 0 km/h.
+      In each step of 24 hours, the city can go 0 km. A pixel is 556 km tall.
+      Saved maps.svg and route.csv in twilight-maps.
+
+      """
+  })
+}

@@ -107,6 +107,22 @@ test "a thinned route has each call's rows, and the speeds of single moves" with
   })
 }
 
+test "the rows of two calls are kept among those that are due" with scenarios {
+  arguments = "{round_the_ring} --speed 25 --start 2 92 --duration 8 --every 5"
+  with_tool(() => {
+    expect summary_with_calls(arguments, "Old Mill, 2, 82, rest 0.5\nLast Inn, 2, 57\n") == """
+      The city survives to day 8 (year 1, northern spring).
+      One route goes 3,888 km from 2.5°N 92.5°E to 2.5°N 57.5°E, at up to 23.14 km/h.
+      Calls at Old Mill on day 2 (year 1, northern spring), and stays until day 3.
+      Calls at Last Inn on day 8 (year 1, northern spring).
+      In each step of 24 hours, the city can go 600 km. A pixel is 556 km tall.
+      Saved maps.svg and route.csv (5 of 9 rows) in twilight-maps.
+
+      """
+    expect saved_days() == "day 0 2 3 5 8"
+  })
+}
+
 test "--every only drops rows, never a call's, and changes nothing else" (seed: Int)
     with scenarios {
   set_time_limit(120s)

@@ -12,7 +12,10 @@ fn files_saved_by(arguments: Str) -> (Text?, Text?) {
 }
 
 test "output that can't be saved is reported" with scenarios {
-  with_tool(() => { expect run_command("--width 8 -o belt/maps").exit_code == 3 })
+  with_tool(() => {
+    run = run_command("--width 8 -o belt/maps")
+    expect run.exit_code == 3 and run.stdout == "" and run.stderr.contains("belt")
+  })
 }
 
 test "a picture that can't be replaced isn't left beside the new route" with scenarios {
@@ -48,6 +51,15 @@ test "the drawing is never saved over" with scenarios {
     run = run_command("--width 8 --step 90 --seas {drawing} -o {each("out", "./out/")}")
     expect read_file(drawing) == "#"
     expect run.exit_code == 2 and run.stderr.contains("--seas would be saved over")
+  })
+}
+
+test "a drawing in the default folder isn't saved over either" with scenarios {
+  with_tool(() => {
+    write_file("twilight-maps/route.csv", "#\n")
+    run = run_command("--seas twilight-maps/route.csv --width 8")
+    expect read_file("twilight-maps/route.csv") == "#\n"
+    expect run.exit_code == 2 and run.stdout == "" and run.stderr.contains("saved over")
   })
 }
 
