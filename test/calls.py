@@ -1,12 +1,12 @@
 #!/usr/bin/env python3
-"""Runs the built program with calls, and checks the summary and route.csv against the ticket's words."""
+"""Runs the built program with calls, and checks the summary and route.csv against trying every choice of dates."""
 import random
 import re
 from collections import Counter, namedtuple
 from functools import cache
 from math import ceil, degrees
 
-from model import can_stand, center, is_dry, is_land, km_between, pixel_at, reachable, run
+from model import OVAL, can_stand, center, is_dry, is_land, km_between, pixel_at, reachable, run_journey
 
 WIDTH, STEP = 120, 1.5
 Call = namedtuple("Call", "name pixel rest earliest latest")
@@ -103,7 +103,7 @@ def check(world, calls, plain_summary):
         for call in calls:
             north, east = map(degrees, center(call.pixel, WIDTH))
             file.write(f"{call.name}, {north}, {east}, by {call.latest}, rest {call.rest}, from {call.earliest}\n")
-    summary, route = run(dict(world.options, calls="calls.txt", maps=1))
+    summary, route = run_journey(dict(world.options, calls="calls.txt", maps=1))
     assert summary[0] == plain_summary[0] and len(route) == world.life, summary
 
     pixels = [pixel_at(stop.place, WIDTH) for stop in route]
@@ -127,10 +127,9 @@ def check(world, calls, plain_summary):
     return ["made" if call in made else world.reason(call).split(" on day")[0] for call in calls]
 
 
-OVAL = dict(tilt=25, day=90, eccentricity=0.3, perihelion=70)
 tally, rng = Counter(), random.Random(1)
 for world in [World(**OVAL, speed=18, duration=60), World(**OVAL, speed=10, duration=60, side="dusk")]:
-    plain_summary, _ = run(world.options)
+    plain_summary, _ = run_journey(world.options)
     for _ in range(12):
         tally.update(check(world, draw_calls(world, rng), plain_summary))
 

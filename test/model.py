@@ -4,11 +4,11 @@ The sun's height comes from the textbook's declination and hour angle, and share
 program's vectors.
 """
 import csv
-import os
-import subprocess
 from collections import namedtuple
 from functools import cache
 from math import asin, atan, atan2, cos, degrees, dist, hypot, pi, radians, sin, sqrt, tan, tau
+
+from program import run
 
 SEAS = [
     "########################",
@@ -23,19 +23,21 @@ SEAS = [
     "........................",
 ]
 YEAR, RADIUS, LOW, HIGH = 300, 5000, -14, -1
+OVAL = dict(tilt=25, day=90, eccentricity=0.3, perihelion=70)
+TIPPED_OVER = dict(tilt=155, day=110, eccentricity=0.2, perihelion=300)
 
 # A line of route.csv. A place is a latitude and a longitude, in radians.
 Stop = namedtuple("Stop", "day place sun_height side speed call")
 
 
-def run(options):
+def run_journey(options):
     """Returns the summary's lines and the route. The picture is left in maps/maps.svg."""
     with open("seas.txt", "w") as file:
         file.write("\n".join(SEAS))
-    command = [os.environ["PROGRAM"], "--seas=seas.txt", "--out=maps"]
+    words = ["--seas=seas.txt", "--out=maps"]
     for name, value in dict(options, year=YEAR, radius=RADIUS, band=(LOW, HIGH)).items():
-        command += [f"--{name}", *map(str, value if isinstance(value, tuple) else [value])]
-    summary = subprocess.run(command, check=True, capture_output=True, encoding="utf-8").stdout
+        words += [f"--{name}", *map(str, value if isinstance(value, tuple) else [value])]
+    summary = run(" ".join(words))
 
     with open("maps/route.csv", encoding="utf-8", newline="") as file:
         route = [
@@ -49,7 +51,7 @@ def run(options):
             )
             for line in csv.DictReader(file)
         ]
-    return summary.splitlines(), route
+    return summary, route
 
 
 @cache

@@ -9,7 +9,8 @@ from functools import cache
 from math import cos, degrees, dist, pi, radians, sin, tau
 from xml.etree import ElementTree
 
-from model import HIGH, LOW, RADIUS, along, center, is_land, pixel_at, reachable, run, side, sun_height
+from model import HIGH, LOW, OVAL, RADIUS, TIPPED_OVER
+from model import along, center, is_land, pixel_at, reachable, run_journey, side, sun_height
 
 # At this width, the coasts of the model's seas lie along the edges of pixels.
 WIDTH = 120
@@ -225,7 +226,7 @@ def check_caption(options, row, label, stop, gold):
 
 def check(verdict, **options):
     options.update(width=WIDTH, step=1.5)
-    summary, route = run(options)
+    summary, route = run_journey(options)
     assert summary[0].startswith(verdict), summary
     gold = reachable(options)
     assert len(route) == len(gold), (summary, len(gold))
@@ -253,9 +254,6 @@ def check(verdict, **options):
     return route
 
 
-OVAL = dict(tilt=25, day=90, eccentricity=0.3, perihelion=70)
-TIPPED_OVER = dict(tilt=155, day=110, eccentricity=0.2, perihelion=300)
-
 routes = [
     check("The city survives", **OVAL, speed=22, duration=75, maps=4, side="dusk", start=(10.2, 96.3)),
     check("The city survives", **TIPPED_OVER, speed=20, duration=45, maps=3, side="dawn", start=(-33.1, -98.9)),
@@ -275,7 +273,7 @@ FAIR = dict(calls="fair.txt")
 for count, (width, step, speed, calls) in enumerate(
     [(60, 1, 22, {}), (20, 3, 900, {}), (20, 6, 22, {}), (20, 6, 22, FAIR), (20, 3, 22, {}), (20, 4, 22, {}), (20, 4, 22, FAIR)]
 ):
-    summary, _ = run(dict(OVAL, width=width, step=step, speed=speed, maps=1, **calls))
+    summary, _ = run_journey(dict(OVAL, width=width, step=step, speed=speed, maps=1, **calls))
     assert sum(line.startswith("Caution") for line in summary) == count, summary
     page = ElementTree.parse("maps/maps.svg").getroot()
     check_layout(page, page.findall("{*}g"))
@@ -327,9 +325,9 @@ def check_calls(names, places, **options):
     with open("calls.txt", "w", encoding="utf-8") as file:
         file.writelines(f"{name}, {north}, {east}\n" for name, (north, east) in zip(names, places, strict=True))
     options.update(width=WIDTH, step=1.5, maps=9)
-    run(options)
+    run_journey(options)
     plain = ElementTree.parse("maps/maps.svg").getroot()
-    summary, _ = run(dict(options, calls="calls.txt"))
+    summary, _ = run_journey(dict(options, calls="calls.txt"))
     page = ElementTree.parse("maps/maps.svg").getroot()
     overview, *dates = page.findall("{*}g")
     check_layout(page, [overview, *dates])
@@ -361,7 +359,7 @@ def check_calls(names, places, **options):
 # Ten calls: along the route and under its dates' markers, in a huddle, and at the maps' edges.
 JOURNEY = dict(OVAL, speed=22, duration=75, side="dusk", start=(10.2, 96.3))
 NAMES = [f"{name} {index}" for index, name in enumerate(["Inn", "Salt Gate", "Smith & <Sons>", "塩の門", "W" * 20] * 2)]
-stops = [tuple(map(degrees, stop.place)) for stop in run(dict(JOURNEY, width=WIDTH, step=1.5))[1]]
+stops = [tuple(map(degrees, stop.place)) for stop in run_journey(dict(JOURNEY, width=WIDTH, step=1.5))[1]]
 edges = [(north, east) for north in (89, 1, -89) for east in (-179, 1, 179)]
 assert check_calls(NAMES, stops[:50:6] + [(-89, 1)], **JOURNEY) == 360
 assert check_calls(NAMES, stops[:2] * 5, **JOURNEY) == 360

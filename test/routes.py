@@ -3,7 +3,8 @@
 from math import pi, radians
 from xml.etree import ElementTree
 
-from model import HIGH, LOW, YEAR, along, center, is_land, km_between, pixel_at, run, side, sun_height
+from model import HIGH, LOW, OVAL, TIPPED_OVER, YEAR
+from model import along, center, is_land, km_between, pixel_at, run_journey, side, sun_height
 
 
 def pixels_inside(path, width):
@@ -64,7 +65,7 @@ def check_halfway_caution(options, summary, moves):
 
 def check(verdict, **options):
     """Returns how many times the route crosses the map's edge."""
-    summary, route = run(options)
+    summary, route = run_journey(options)
     assert summary[0].startswith(verdict), summary
     assert len(route) > 20, summary
 
@@ -89,9 +90,6 @@ def check(verdict, **options):
     check_last_map(options, route[-1].day)
     return sum(abs(stop.place[1] - before.place[1]) > pi for before, stop in moves)
 
-
-OVAL = dict(tilt=25, day=90, eccentricity=0.3, perihelion=70)
-TIPPED_OVER = dict(tilt=155, day=110, eccentricity=0.2, perihelion=300)
 
 assert check("The city survives", **OVAL, speed=22) > 0
 check("The city survives", tilt=70, day=200, eccentricity=0.1, perihelion=200, speed=25, width=1440)

@@ -6,20 +6,10 @@ This compares the processor's time for the two, so that it holds on a slow or bu
 import math
 import os
 import random
-import resource
-import subprocess
+
+from program import run
 
 WEEKLY = "--speed 100 --step 7"
-
-
-def run(arguments, most_seconds):
-    def limit():
-        resource.setrlimit(resource.RLIMIT_CPU, (most_seconds, most_seconds))
-
-    command = [os.environ["PROGRAM"], *arguments.split(), "--maps=1"]
-    done = subprocess.run(command, capture_output=True, encoding="utf-8", preexec_fn=limit)
-    assert done.returncode == 0, f"{arguments} failed, or took over {most_seconds} s of the processor: {done.stderr}"
-    return done.stdout.splitlines()
 
 
 def drawn(name, columns, rows, is_sea):
@@ -29,7 +19,7 @@ def drawn(name, columns, rows, is_sea):
     return f"--seas {name}"
 
 
-run("--sea-percent 0", 600)
+run("--sea-percent 0 --maps=1", 600)
 most_seconds = math.ceil(30 * (os.times().children_user + os.times().children_system))
 rng = random.Random(1)
 
@@ -40,7 +30,7 @@ for arguments, route in [
     (f"{WEEKLY} --sea-percent 71", "45,609 km from 81.25°S 133.75°W to 56.25°S 100.75°E"),
     (WEEKLY, "103,441 km from 69.25°S 111.25°W to 42.25°S 98.25°E"),
 ]:
-    summary = run(arguments, most_seconds)
+    summary = run(f"{arguments} --maps=1", most_seconds)
     assert f" goes {route}, " in summary[1], summary
 
 # Seas of any shape can cut land off, with short moves or long ones. Both poles are in twilight at
@@ -54,4 +44,4 @@ for step in ["", WEEKLY, f"--speed {rng.randint(20, 200)} --step {rng.randint(2,
         drawn("lakes", 180, 90, lambda row, column: rng.random() < wetness),
         f"--seed {rng.randrange(1000)} --sea-percent {rng.randint(10, 90)}",
     ]:
-        run(f"{seas} {step} --duration 60", most_seconds)
+        run(f"{seas} {step} --duration 60 --maps=1", most_seconds)

@@ -5,22 +5,24 @@ This compares the processor's time for the two, so that it holds on a slow or bu
 """
 import csv
 import os
-import subprocess
+
+from program import run
 
 
-def run(*arguments):
+def timed(arguments=""):
+    """Returns the summary, the route and the processor's seconds."""
     before = os.times().children_user
-    summary = subprocess.run([os.environ["PROGRAM"], *arguments], check=True, capture_output=True, encoding="utf-8")
+    summary = run(arguments)
     with open("twilight-maps/route.csv") as file:
-        return summary.stdout.splitlines(), list(csv.DictReader(file)), os.times().children_user - before
+        return summary, list(csv.DictReader(file)), os.times().children_user - before
 
 
-plain_summary, plain_route, plain_seconds = run()
+plain_summary, plain_route, plain_seconds = timed()
 
 # Early calls are slow, since the search goes on from each of them for the rest of the year.
 with open("calls.txt", "w") as file:
     file.writelines(f"Inn {at}, {stop['latitude']}, {stop['longitude']}\n" for at, stop in enumerate(plain_route[:10]))
-summary, route, seconds = run("--calls", "calls.txt")
+summary, route, seconds = timed("--calls calls.txt")
 
 assert summary[0] == plain_summary[0] and len(route) == len(plain_route), summary
 assert sum(line.startswith("Calls at") for line in summary) == 10, summary

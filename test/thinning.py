@@ -1,19 +1,19 @@
 #!/usr/bin/env python3
 """Thins long routes, and checks the rows against visiting each multiple in exact fractions."""
-import os
-import subprocess
 from fractions import Fraction
 from math import ceil
 from pathlib import Path
+
+from program import run
 
 # The whole planet is in twilight, so the city lasts for every step.
 WORLD = "--width 4 --sea-percent 0 --band -90 90 --maps 2 -o out"
 
 
-def run(arguments):
-    command = [os.environ["PROGRAM"], *f"{WORLD} {arguments}".split()]
-    summary = subprocess.run(command, check=True, capture_output=True, encoding="utf-8").stdout
-    return summary.splitlines(), Path("out/route.csv").read_bytes().splitlines(), Path("out/maps.svg").read_bytes()
+def outputs(arguments):
+    """Returns the summary, the lines of route.csv and the picture."""
+    summary = run(f"{WORLD} {arguments}")
+    return summary, Path("out/route.csv").read_bytes().splitlines(), Path("out/maps.svg").read_bytes()
 
 
 for duration, step, intervals in [
@@ -21,14 +21,14 @@ for duration, step, intervals in [
     ("365.2422", "0.0166", ["0.0166", "7", "30.43685"]),
 ]:
     journey = f"--duration {duration} --step {step}"
-    summary, (header, *rows), picture = run(journey)
+    summary, (header, *rows), picture = outputs(journey)
     steps = ceil(Fraction(duration) / Fraction(step))
     assert len(rows) == steps + 1
 
     for interval in intervals:
         share = Fraction(interval) / Fraction(duration)
         kept = sorted({ceil(multiple * share * steps) for multiple in range(1 // share + 1)} | {steps})
-        thinned_summary, thinned_rows, thinned_picture = run(f"{journey} --every {interval}")
+        thinned_summary, thinned_rows, thinned_picture = outputs(f"{journey} --every {interval}")
         assert thinned_rows == [header, *(rows[at] for at in kept)], (journey, interval)
         assert thinned_picture == picture, (journey, interval)
         last_line = f"Saved maps.svg and route.csv ({len(kept)} of {len(rows)} rows) in out."

@@ -1,15 +1,12 @@
 #!/usr/bin/env python3
-"""Runs the built program on a belt of land around the equator, where twilight moves at 13.9 km/h."""
-import os
-import subprocess
+"""Checks close verdicts on a belt of land around the equator, where twilight moves at 13.9 km/h."""
+from program import run
 
 
 def summary(options):
     """The lines that are printed before the one about the saved files."""
-    command = [os.environ["PROGRAM"], "--tilt=0", "--eccentricity=0", *options.split()]
-    run = subprocess.run(command, check=True, capture_output=True, encoding="utf-8")
-    *lines, saved = run.stdout.splitlines()
-    assert saved == "Saved maps.svg and route.csv in twilight-maps.", run.stdout
+    *lines, saved = run(f"--tilt=0 --eccentricity=0 {options}")
+    assert saved == "Saved maps.svg and route.csv in twilight-maps.", saved
     return lines
 
 
