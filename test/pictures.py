@@ -1,7 +1,7 @@
 #!/usr/bin/env python3
 """Reads every map in maps.svg as the writer would, and checks that it shows the answer.
 
-Colors are looked up in the legend, and a view is known by its label.
+Colors are looked up in the legend, and a view is known by its label. The runs are at the end.
 """
 import re
 from collections import defaultdict
@@ -254,32 +254,6 @@ def check(verdict, **options):
     return route
 
 
-routes = [
-    check("The city survives", **OVAL, speed=22, duration=75, maps=4, side="dusk", start=(10.2, 96.3)),
-    check("The city survives", **TIPPED_OVER, speed=20, duration=45, maps=3, side="dawn", start=(-33.1, -98.9)),
-    check("All routes end", **OVAL, speed=6, duration=150, maps=3),
-    check("The city survives", **TIPPED_OVER, speed=14, duration=15, maps=1),
-]
-
-# Between them, the routes give each view something to show, and cross the flat map's edge.
-moves = [(before.place, stop.place) for route in routes for before, stop in zip(route, route[1:])]
-assert any(start[0] * end[0] < 0 for start, end in moves)
-assert any(abs(degrees(start[1] - end[1])) > 180 for start, end in moves)
-
-# The heading makes room for any number of cautions.
-with open("fair.txt", "w") as file:
-    file.write("Fair, 85, 1, from 0.1, by 0.2")
-FAIR = dict(calls="fair.txt")
-for count, (width, step, speed, calls) in enumerate(
-    [(60, 1, 22, {}), (20, 3, 900, {}), (20, 6, 22, {}), (20, 6, 22, FAIR), (20, 3, 22, {}), (20, 4, 22, {}), (20, 4, 22, FAIR)]
-):
-    summary, _ = run_journey(dict(OVAL, width=width, step=step, speed=speed, maps=1, **calls))
-    assert sum(line.startswith("Caution") for line in summary) == count, summary
-    page = ElementTree.parse("maps/maps.svg").getroot()
-    check_layout(page, page.findall("{*}g"))
-    check_heading(page, summary)
-
-
 def overlaps(a, b):
     return a[0] < b[2] and b[0] < a[2] and a[1] < b[3] and b[1] < a[3]
 
@@ -356,12 +330,53 @@ def check_calls(names, places, **options):
     return height
 
 
-# Ten calls: along the route and under its dates' markers, in a huddle, and at the maps' edges.
-JOURNEY = dict(OVAL, speed=22, duration=75, side="dusk", start=(10.2, 96.3))
-NAMES = [f"{name} {index}" for index, name in enumerate(["Inn", "Salt Gate", "Smith & <Sons>", "塩の門", "W" * 20] * 2)]
-stops = [tuple(map(degrees, stop.place)) for stop in run_journey(dict(JOURNEY, width=WIDTH, step=1.5))[1]]
-edges = [(north, east) for north in (89, 1, -89) for east in (-179, 1, 179)]
-assert check_calls(NAMES, stops[:50:6] + [(-89, 1)], **JOURNEY) == 360
-assert check_calls(NAMES, stops[:2] * 5, **JOURNEY) == 360
-assert check_calls(NAMES, stops[:1] + edges, **JOURNEY) == 360
-assert check_calls([" ".join([name] * 30) for name in NAMES], stops[:1] + edges, **JOURNEY) > 360
+def try_routes():
+    routes = [
+        check("The city survives", **OVAL, speed=22, duration=75, maps=4, side="dusk", start=(10.2, 96.3)),
+        check("The city survives", **TIPPED_OVER, speed=20, duration=45, maps=3, side="dawn", start=(-33.1, -98.9)),
+        check("All routes end", **OVAL, speed=6, duration=150, maps=3),
+        check("The city survives", **TIPPED_OVER, speed=14, duration=15, maps=1),
+    ]
+
+    # Between them, the routes give each view something to show, and cross the flat map's edge.
+    moves = [(before.place, stop.place) for route in routes for before, stop in zip(route, route[1:])]
+    assert any(start[0] * end[0] < 0 for start, end in moves)
+    assert any(abs(degrees(start[1] - end[1])) > 180 for start, end in moves)
+
+
+def try_cautions():
+    """The heading makes room for any number of cautions."""
+    with open("fair.txt", "w") as file:
+        file.write("Fair, 85, 1, from 0.1, by 0.2")
+    fair = dict(calls="fair.txt")
+    for count, width, step, speed, calls in [
+        (0, 60, 1, 22, {}),
+        (1, 20, 3, 900, {}),
+        (2, 20, 6, 22, {}),
+        (3, 20, 6, 22, fair),
+        (4, 20, 3, 22, {}),
+        (5, 20, 4, 22, {}),
+        (6, 20, 4, 22, fair),
+    ]:
+        summary, _ = run_journey(dict(OVAL, width=width, step=step, speed=speed, maps=1, **calls))
+        assert sum(line.startswith("Caution") for line in summary) == count, summary
+        page = ElementTree.parse("maps/maps.svg").getroot()
+        check_layout(page, page.findall("{*}g"))
+        check_heading(page, summary)
+
+
+def try_calls():
+    """Ten calls: along the route and under its dates' markers, in a huddle, and at the maps' edges."""
+    journey = dict(OVAL, speed=22, duration=75, side="dusk", start=(10.2, 96.3))
+    names = [f"{name} {index}" for index, name in enumerate(["Inn", "Salt Gate", "Smith & <Sons>", "塩の門", "W" * 20] * 2)]
+    stops = [tuple(map(degrees, stop.place)) for stop in run_journey(dict(journey, width=WIDTH, step=1.5))[1]]
+    edges = [(north, east) for north in (89, 1, -89) for east in (-179, 1, 179)]
+    assert check_calls(names, stops[:50:6] + [(-89, 1)], **journey) == 360
+    assert check_calls(names, stops[:2] * 5, **journey) == 360
+    assert check_calls(names, stops[:1] + edges, **journey) == 360
+    assert check_calls([" ".join([name] * 30) for name in names], stops[:1] + edges, **journey) > 360
+
+
+try_routes()
+try_cautions()
+try_calls()
