@@ -20,28 +20,34 @@
 17. A place on the edge of a pixel of land is never said to be at sea.
 
 ## Other rules
-- Dawn counts as twilight unless `--side dusk` is given, which keeps the city where the sun isn't rising.
-- Without `--duration`, the city has to last one orbit. Surviving that doesn't mean surviving for ever.
-- A pixel's light is that of its center, with no refraction. Both ends of the band are twilight.
-- A pixel with any drawn sea in it is sea. With invented seas, a pixel is land if its center is. A move can't touch even the corner of a pixel of sea.
+### The planet and the route
+- A pixel's light is that of its center, with no refraction. Both ends of the band are twilight, and it's dusk wherever the sun isn't rising.
+- With invented seas, a pixel is land if its center is. A move can't touch even the corner of a pixel of sea.
 - A move between opposite points of the globe goes by the north pole, both for water and for its halfway point.
-- `--start` is refused if the city can't stand at the center of its pixel on day 0. A refusal for its light or side says that it goes by that center. On an edge, only land and sea choose the pixel, and not the light.
-- A place is on a pixel's edge if it ties with it as typed, to about 16 digits. If every pixel there is sea, a call's mark goes to the southern, and then the eastern.
+- A place that ties with a pixel's edge as typed, to about 16 digits, goes to a pixel there that's land, if any is. Of the choices it takes the southern and then the eastern, whatever their light, even across the map's edge. A pole is inside the first or last row.
 - Time steps are equal, and divide the duration. Without `--step`, the sun moves at most half of the band or 10° in one, whichever is less, and the city at most 12 pixels' height. Above width 720, that 12 is multiplied by √(width / 720).
+- A day that ties with a step as typed, to about 14 digits, counts as that step. That goes for a call's days and for the multiples of `--every`, which use a step's true time and not the rounded day in its row.
 - Of the routes that last longest and make the calls on their dates, the one shown favors short moves and the middle of the band, and ends at dusk and near the equator if it can. It needn't be the shortest.
+
+### Calls
+- The earlier calls' dates may move to let a later one be made. The route makes the first call as early as the others allow, then the second, and so on. Only the sixth reason for a miss depends on the other calls.
+- To arrive, the city only has to be on the call's pixel, at least a step after the call before has ended. It may have been there already, so the first call can be on day 0, and two calls in a row can be at one place.
+- A call's `by` limits its arrival, and its rest may go on past that.
+
+### The summary and the files
 - A small figure gets enough decimal places for two digits. A speed that would round to more than the city's top speed is given as that top speed.
-- A date that's just on the start of a year or a season is in the new one.
+- A date that's just on the start of a year or a season is in the new one. The fifth reason for a miss gives its date.
+- The caution about the sun can come a little early, and never late. The one about halfway points gives the worst, to the nearest degree, and counts staying put as a move.
+- The share in the caution about whole pixels is √2 times a pixel's height, over the distance that the city can go in a step. A city with a speed of 0, or with nowhere to stand on day 0, never gets that caution.
 - When all routes end, the maps and the route are still saved, up to the last step that has one.
-- The caution about the sun goes by a top rate that the sun never beats, but may not reach. So it can come a little early, and never late.
-- A city with a speed of 0, or with nowhere to stand on day 0, doesn't get the caution about whole pixels, even for a missed call.
-- A run replaces the two files in its folder, and runs that share a folder take turns to save. One that fails or is killed while it saves may leave route.csv empty.
-- A run is refused if either file is its own `--seas` or `--calls`.
-- The exit code is 0 for either verdict, 2 for bad input, and 3 if a file can't be saved. If the files are saved but the summary can't be printed, it's 101, or 141 for a closed pipe.
-- Input is refused if it needs over 4 billion steps, or over 10 billion of the planet's days and years together, since the numbers wouldn't hold them.
-- A call's north and east have the same limits as `--start`. `rest`, `from` and `by` are in lower case, with a space before the figure. Blank lines count toward a line's number.
-- To arrive, the city only has to be on the call's pixel at that step. It may have been there already, so the first call can be on day 0, and two calls in a row can be at one place.
-- A call's `by` limits its arrival, and its rest may go on past that. A figure that ties with a step as typed counts as that step.
-- In route.csv, a name is quoted if it needs to be, and is otherwise just as typed, even if a spreadsheet would take it for a formula.
-- In maps.svg, a long name is wrapped and never shortened, and names that don't fit on a map go below it. Calls with the same name, pixel and result share one mark. The places are marked even if the city has nowhere to start.
-- `--every` has the same limits as `--step`. It goes by a step's true time, and not by the rounded day in its row. A multiple of it that ties with a step as typed, to about 14 digits, counts as that step.
+- With calls, route.csv has a last column, `call`, with the name from arrival to the end of the rest. A name is quoted if it needs to be, and is otherwise just as typed, even if a spreadsheet would take it for a formula.
+- maps.svg has the cautions above the verdict, and lists the calls. On the whole route's maps, a call that's made has a green diamond and one that's missed has a white cross, even if the city has nowhere to start. Calls with the same name, pixel and result share one mark. A long name is wrapped and never shortened, and names that don't fit on a map go below it.
 - With `--every`, the last line gives both counts of rows even if none is dropped or there are none. They leave out the header, and have no commas.
+- A run replaces the two files in its folder, and runs that share a folder take turns to save. One that fails or is killed while it saves may leave route.csv empty.
+
+### Refusals
+- `--start` is refused if the city can't stand at the center of its pixel on day 0. A refusal for its light or side says that it goes by that center.
+- A call's north and east have the same limits as `--start`, and `--every` has the same as `--step`. `rest`, `from` and `by` are in lower case, with a space before the figure. Blank lines count toward a line's number.
+- Input is refused if it needs over 4 billion steps, or over 10 billion of the planet's days and years together, since the numbers wouldn't hold them.
+- A run is refused if either file that it would save is its own `--seas` or `--calls`.
+- The exit code is 0 for either verdict, 2 for bad input, and 3 if a file can't be saved. If the files are saved but the summary can't be printed, it's 101, or 141 for a closed pipe.
