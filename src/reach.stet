@@ -112,9 +112,3 @@ pub fn Source.nearest(self, grid: Grid, column: u16) -> Pixel {
   is_first = grid.columns_east(first, column).abs() <= grid.columns_east(last, column).abs()
   Pixel { row, column: if is_first { first } else { last } }
 }
-
-// That pixel, or none if the whole run is out of reach.
-pub fn Source.nearest_in_reach(self, grid: Grid, to: Pixel) -> Pixel? {
-  from = @nearest(grid, to.column)
-  if @spans(grid, from.column, to.column) { from } else { none }
-}

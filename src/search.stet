@@ -26,30 +26,36 @@ spec fn has_open_move(land: Land, source: Source, to: Pixel) -> Bool {
 fn can_arrive(land: Land, sources: [Source], to: Pixel) -> Bool {
   claim result == any source in sources { has_open_move(land, source, to) }
 
-  first = sources.find_where(source => source.nearest_in_reach(land.grid, to) is not none)
-    else return false
-  has_quick_move(land, sources[first..], to) or has_move_in_sight(land, sources, to)
+  match try_short_moves(land, sources, to) {
+    :one_is_dry => true
+    :nothing_in_reach => false
+    :undecided => has_move_in_sight(land, sources, to)
+  }
 }
+
+type QuickAnswer = one_is_dry | nothing_in_reach | undecided
 
 // Following this many moves takes about as long as making a `Sight`. It only affects the speed.
 const quick_tries = 32
 
-// Tries a few short moves, which are the cheapest to follow and the likeliest to be dry. There may
-// be a dry move even if this finds none.
-fn has_quick_move(land: Land, sources: [Source], to: Pixel) -> Bool {
-  claim if result {
-    any source in sources { has_open_move(land, source, to) }
-  }
+// Short moves are the cheapest to follow and the likeliest to be dry. So this tries the shortest
+// from each of the first few sources that are in reach.
+fn try_short_moves(land: Land, sources: [Source], to: Pixel) -> QuickAnswer {
+  spec has_move = any source in sources { has_open_move(land, source, to) }
+  claim if result == :one_is_dry { has_move }
+  claim if result == :nothing_in_reach { not has_move }
 
-  var tries = 0
+  var wet_moves = 0
   for source in sources {
-    from = source.nearest_in_reach(land.grid, to) else continue
-    if is_dry_between(land, from, to) { return true }
-    tries += 1
-    if tries == quick_tries { break }
+    from = source.nearest(land.grid, to.column)
+    if source.spans(land.grid, from.column, to.column) {
+      if is_dry_between(land, from, to) { return :one_is_dry }
+      wet_moves += 1
+      if wet_moves == quick_tries { break }
+    }
   }
 
-  false
+  if wet_moves == 0 { :nothing_in_reach } else { :undecided }
 }
 
 // Tries every move that's in no sea's shadow. Where the sea cuts a place off, there can be
